@@ -1,0 +1,85 @@
+// What a building's meter says, and what can fairly be made of it.
+import ./clock { DayMinute }
+import ./log { Log, Tenths }
+import ./network { Building }
+import ./water
+
+// A reading within three degrees of what's expected is put down to the meter and the model.
+pub const tolerance = 30
+
+pub type Verdict = as_expected | cooled_by_trip | cold_by_itself | too_warm
+
+pub data Reading { minute: DayMinute, temperature: Tenths }
+
+// Only a meter that's reporting has room for a verdict.
+pub type Meter = reporting(reading: Reading, verdict: Verdict) | silent(last: Reading?)
+
+// A building's meter as it stood in this minute.
+pub fn meter(log: Log, building: Building, minute: DayMinute) -> Meter {
+  require minute <= log.now()
+  spec sent = log.entries[minute].readings.get(building)
+  spec journey = water.journey(log, building.distance, minute)
+  claim (result is :silent(_)) == (sent is none)
+  claim if result is :silent(last) { last == last_reading(log, building, minute) }
+  claim if result is :reporting(reading, _) {
+    reading.minute == minute and sent == reading.temperature
+  }
+
+  claim result.needs_van() == (sent is some(measured) and journey.expected - measured > 30)
+
+  // The boiler is never blamed for water that left while it was steady.
+  claim if result is :reporting(_, :cooled_by_trip) { log.entries[journey.left].boiler != :steady }
+
+  temperature = log.entries[minute].readings.get(building)
+    else return :silent(last_reading(log, building, minute))
+
+  present = water.journey(log, building.distance, minute)
+  left_in_trip = log.entries[present.left].boiler != :steady
+  :reporting(Reading { minute, temperature }, judge(temperature - present.expected, left_in_trip))
+}
+
+// What's expected already allows for a trip, so a trip can't hide a fault, or be taken for one.
+fn judge(difference: Tenths, left_in_trip: Bool) -> Verdict {
+  claim (result is :as_expected | :cooled_by_trip) == (-30 <= difference <= 30)
+
+  if difference < -tolerance { return :cold_by_itself }
+  if difference > tolerance { return :too_warm }
+  if left_in_trip { :cooled_by_trip } else { :as_expected }
+}
+
+// The latest of the day's readings, up to and including this minute.
+fn last_reading(log: Log, building: Building, until: DayMinute) -> Reading? {
+  require until <= log.now()
+  spec silent_from = if result is some(last) { last.minute + 1 } else { clock.midnight }
+  claim every minute in silent_from..=until { not log.entries[minute].readings.has(building) }
+  claim if result is some(last) {
+    last.minute <= until and log.entries[last.minute].readings.get(building) == last.temperature
+  }
+
+  for minute in reverse clock.midnight..=until {
+    if log.entries[minute].readings.get(building) is some(temperature) {
+      return Reading { minute, temperature }
+    }
+  }
+
+  none
+}
+
+pub fn Meter.needs_van(self) -> Bool { self is :reporting(_, :cold_by_itself) }
+
+pub fn Meter.is_silent(self) -> Bool { self is :silent(_) }
+
+pub fn Meter.latest(self) -> Reading? {
+  match self {
+    :reporting(reading, _) => reading
+    :silent(last) => last
+  }
+}
+
+// However cold the plant runs, the van isn't sent to a building that's as warm as its water was
+// when it left. This leaves out only a plant that's colder than the ground, which is at 5 degrees.
+pub proof fn no_van_for_the_plants_fault(log: Log, building: Building, measured: Tenths) {
+  require log.latest().readings.get(building) == measured
+  require measured >= water.journey(log, building.distance, log.now()).left_at >= 50
+  claim not meter(log, building, log.now()).needs_van()
+}
