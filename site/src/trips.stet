@@ -1,0 +1,96 @@
+// Boiler trips, and when the cool water from each one comes to a building.
+import ./log { Log }
+import ./network { Distance }
+import ./water
+
+// A run of minutes in which the boiler wasn't steady. `end` is the first steady minute after it,
+// and is none until that has been played.
+pub data Trip { start: Int, end: Int? }
+
+// What the board says of a trip at one building. `first_due` is the forecast that was made when the
+// boiler tripped, and `clears` is none while nobody knows when the boiler will be back.
+pub type Arrival =
+  | due(minute: Int, first_due: Int)
+  | here(clears: Int?)
+  | passed(came: Int, cleared: Int)
+
+spec fn is_logged(log: Log, trip: Trip) -> Bool {
+  end = trip.end else log.entries.size
+  0 <= trip.start < end <= log.entries.size
+    and (trip.start == 0 or log.entries[trip.start - 1].boiler == :steady)
+    and (trip.end is none or (end <= log.now() and log.entries[end].boiler == :steady))
+    and every minute in trip.start..end { log.entries[minute].boiler != :steady }
+}
+
+// The trips so far, earliest first.
+pub fn find(log: Log) -> List<Trip> {
+  claim every trip in result { is_logged(log, trip) }
+  claim every minute in 0..=log.now() {
+    if starts_trip(log, minute) { result.any(trip => trip.start == minute) }
+  }
+
+  var trips = List<Trip>()
+  for minute in 0..=log.now() {
+    if starts_trip(log, minute) { trips.push(trip_from(log, minute)) }
+  }
+
+  trips
+}
+
+fn starts_trip(log: Log, minute: Int) -> Bool {
+  log.entries[minute].boiler != :steady
+    and (minute == 0 or log.entries[minute - 1].boiler == :steady)
+}
+
+fn trip_from(log: Log, start: Int) -> Trip {
+  require 0 <= start <= log.now() and starts_trip(log, start)
+  claim result.start == start and is_logged(log, result)
+
+  for minute in start..=log.now() {
+    if log.entries[minute].boiler == :steady { return Trip { start, end: minute } }
+  }
+
+  Trip { start, end: none }
+}
+
+pub fn Trip.arrival(self, log: Log, distance: Distance) -> Arrival {
+  require 0 <= @start <= (@end else log.now()) <= log.now()
+
+  // This agrees with the time that the building's line gives for when its water left.
+  spec left = water.departure(log, distance, log.now())
+  claim (result is :due(_, _)) == (left < @start)
+  claim (result is :passed(_, _)) == (@end is some(end) and left >= end)
+  claim match result {
+    :due(minute, _) => minute > log.now() and minute == water.arrival(log, @start, distance)
+    :here(clears) => (clears is none) == (@end is none)
+    :passed(came, cleared) => came <= cleared <= log.now()
+  }
+
+  front = water.arrival(log, @start, distance)
+  if front > log.now() {
+    return :due(front, @start + distance.ceil_div(log.entries[@start].flow))
+  }
+
+  steady_again = @end else return :here(none)
+  back = water.arrival(log, steady_again, distance)
+  if back > log.now() { :here(back) } else { :passed(front, back) }
+}
+
+// The trip that matters at this distance: the earliest that hasn't passed, or else the latest.
+pub fn next_arrival(log: Log, trips: [Trip], distance: Distance) -> Arrival? {
+  arrivals = trips.map(trip => trip.arrival(log, distance))
+  arrivals.first_where(arrival => arrival is not :passed(_, _)) else arrivals.last()
+}
+
+// The stretch of the pipes that a trip's water fills, as distances from the plant.
+pub data Slug { back: Int, front: Int }
+
+pub fn Trip.slug(self, log: Log) -> Slug {
+  Slug { back: water.traveled(log, @end else log.now()), front: water.traveled(log, @start) }
+}
+
+// The part of the slug that lies between two distances, if any does.
+pub fn Slug.between(self, near: Int, far: Int) -> Slug? {
+  (back, front) = (max(@back, near), min(@front, far))
+  if back < front { Slug { back, front } } else { none }
+}
