@@ -1,0 +1,42 @@
+/* The board is extra/data_table, restyled as a printed timetable. */
+.board { container-type: inline-size; border: 0; border-radius: 0; box-shadow: none; background: none }
+.board table { width: 100%; table-layout: fixed; font-size: 0.94rem }
+.board :is(th, td) { height: 2rem; padding: 0 0.5rem; white-space: nowrap; transition: none }
+.board th { height: 2.4rem; padding-top: 0.3rem; vertical-align: top; border-bottom: 2px solid var(--foreground); background: none; color: var(--foreground); font-size: 0.78rem; font-weight: 700 }
+
+/* The widths are fixed so that nothing shifts as the figures change. The pipe takes what's left. */
+.board th:nth-child(1) { width: 8.5rem }
+.board th:nth-child(3) { width: 9.75rem }
+.board th:nth-child(4) { width: 4.75rem }
+.board th:nth-child(5) { width: 4.75rem }
+.board th:nth-child(6) { width: 11.25rem }
+.board th:nth-child(7) { width: 8.5rem }
+.board :is(th, td):is(:nth-child(3), :nth-child(6)) { padding-left: 1.25rem }
+
+.board .name { font-weight: 700 }
+.board .verdict { color: var(--muted-foreground) }
+.board .verdict svg { margin-right: 0.4em; vertical-align: -0.15em }
+.board .silent .verdict { color: var(--foreground); font-style: italic }
+.board .arrived { padding: 0 0.3em; border: 1.5px solid; color: var(--cold) }
+
+/* Only a building that needs the van gets a whole line of color. */
+.board { --van: var(--cold) }
+.board .van td {
+  --cold: var(--background);
+  --foreground: var(--background);
+  --muted-foreground: var(--background);
+  --faint: color-mix(in srgb, var(--background) 45%, transparent);
+  background: var(--van);
+  color: var(--background);
+}
+.board .van .verdict { font-weight: 700 }
+
+.track { position: relative; height: 2px; background: var(--faint) }
+.track > *, .track::after { position: absolute; top: 50%; translate: 0 -50% }
+.track::after { content: ""; left: 100%; width: 6px; height: 6px; background: var(--foreground) }
+.track .hour { width: 1px; height: 10px; background: var(--muted-foreground) }
+.track .slug { height: 12px; background: var(--cold) }
+
+.board th:has(.hour-labels) { overflow: visible }
+.hour-labels { position: relative; color: var(--muted-foreground); font-size: 0.66rem; font-weight: 400 }
+.hour-labels span { position: absolute; translate: -50% 0 }

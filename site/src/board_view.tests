@@ -1,0 +1,31 @@
+// The times and expected temperatures in the page tests were worked out apart from the program, by
+// adding up the day's flow a minute at a time.
+import test_tabs { css, open_tab }
+import ./reading_back { line }
+
+with test_tabs
+
+test "each line says when its water left, how warm it should be and how warm it is" {
+  tab = open_tab("/")
+  expect tab.texts(css("td.name")) == Building.all.map(building => "{building.title}")
+  expect line(tab, :town_baths)
+    == "05:16 14 min ago | 85.6° | 85.1° | Passed 05:01–05:27 | As expected"
+  expect line(tab, :library)
+    == "05:02 28 min ago | 53.6° | 54.1° | Here until about 05:39 | Cool from trip"
+  expect line(tab, :almshouses)
+    == "03:50 1 h 40 min ago | 82.3° | was 82.0° | Due 06:15 was 06:28 | Silent 23 min"
+  expect line(tab, :fell_view)
+    == "01:30 4 h 00 min ago | 77.4° | 77.4° | Due 08:11 was 08:47 | As expected"
+}
+
+test "the pipes show how far the trip and each hour's water have got" {
+  tab = open_tab("/")
+
+  // The trip's water lies from 58,140 to 143,594 liters out. The Library is at 90,000.
+  expect tab.attribute(css("#line-fell_view .slug"), "style") == "left: 8%; width: 11.8%;"
+  expect tab.attribute(css("#line-library .slug"), "style") == "left: 64.6%; width: 35.4%;"
+  expect tab.attribute(css("#line-library .track"), "style") == "width: 12.5%;"
+  expect tab.count(css("#line-town_baths .slug")) == 0
+  expect tab.texts(css(".hour-labels span")) == ["02:00", "03:00", "04:00", "05:00"]
+  expect tab.attribute(css(".hour-labels span", text: "04:00"), "style") == "left: 38.4%;"
+}

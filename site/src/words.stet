@@ -1,0 +1,28 @@
+// How figures and verdicts are put into words, wherever on the page they appear.
+import ./clock
+import ./log { Tenths }
+import ./meters { Meter, Verdict }
+
+pub fn degrees(tenths: Tenths) -> Text {
+  sign = if tenths < 0 { "−" } else { "" }
+  "{sign}{tenths.abs() / 10}.{tenths.abs() % 10}°"
+}
+
+expect [794, 0, -5, -95].map(degrees) == ["79.4°", "0.0°", "−0.5°", "−9.5°"]
+
+pub fn status(meter: Meter, now: Int) -> Text {
+  match meter {
+    :reporting(_, verdict) => verdict_label(verdict)
+    :silent(some(last)) => "Silent {clock.span(now - last.minute)}"
+    :silent(none) => "Silent all day"
+  }
+}
+
+expect status(:silent(none), clock.midnight) == "Silent all day"
+
+table verdict_label(verdict: Verdict) -> Str {
+  :as_expected    => "As expected"
+  :cooled_by_trip => "Cool from trip"
+  :cold_by_itself => "Send the van"
+  :too_warm       => "Reads high"
+}
