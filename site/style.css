@@ -1,5 +1,6 @@
 @import "stet/look";
 @import "./board.css";
+@import "./timeline.css";
 
 /* The page is ink on paper. Its one color, blue, is kept for water that's colder than it should be. */
 @palette { color: #1447e6; gray: warm; buttons: ink }
@@ -22,3 +23,12 @@ small { color: var(--muted-foreground); font-size: 0.78rem }
 .masthead { display: flex; align-items: center; justify-content: space-between; gap: 0.75rem 2rem }
 .masthead h1 { font-size: clamp(1.5rem, 5vw, 2.1rem); font-weight: 700; letter-spacing: -0.03em; line-height: 1.1 }
 .clock { font-size: clamp(2.5rem, 9vw, 3.75rem); font-weight: 700; letter-spacing: -0.03em; line-height: 1 }
+
+.controls { display: flex; gap: 0.4rem; margin-left: auto }
+.controls .play { width: 6.25rem }
+.controls select { width: auto }
+
+@media (max-width: 52rem) {
+  .masthead { display: grid; grid-template-columns: 1fr auto; column-gap: 1rem }
+  .controls { grid-area: 2 / 1 / 3 / 3; margin: 0 }
+}

@@ -1,7 +1,7 @@
 // The times and expected temperatures in the page tests were worked out apart from the program, by
 // adding up the day's flow a minute at a time.
 import test_tabs { css, open_tab }
-import ./reading_back { line }
+import ./reading_back { line, open_at, scrub_to }
 
 with test_tabs
 
@@ -28,4 +28,43 @@ test "the pipes show how far the trip and each hour's water have got" {
   expect tab.count(css("#line-town_baths .slug")) == 0
   expect tab.texts(css(".hour-labels span")) == ["02:00", "03:00", "04:00", "05:00"]
   expect tab.attribute(css(".hour-labels span", text: "04:00"), "style") == "left: 38.4%;"
+}
+
+test "a trip isn't announced until it happens, and then draws nearer through the morning" {
+  tab = open_at(4, 44)
+  expect tab.texts(css("td.trip")) == List.filled(16, "")
+  var notices = List<Text>()
+  for (hour, minute) in [(4, 45), (5, 30), (6, 30), (7, 0), (7, 30)] {
+    scrub_to(tab, hour, minute)
+    notices += tab.texts(css("#line-heron_court .trip"))
+  }
+
+  expect notices == [
+    "Due 07:58",
+    "Due 07:30 was 07:58",
+    "Due 06:55 was 07:58",
+    "Here until about 07:06",
+    "Passed 06:54–07:06",
+  ]
+}
+
+test "at seven, the school stands out, though Heron Court is colder" {
+  tab = open_at(7, 0)
+  expect tab.texts(css("tr.van .name")) == ["Hill School"]
+  expect line(tab, :hill_school)
+    == "05:39 1 h 21 min ago | 83.6° | 69.3° | Passed 06:33–06:46 | Send the van"
+  expect line(tab, :heron_court)
+    == "05:00 2 h 00 min ago | 53.1° | 53.1° | Here until about 07:06 | Cool from trip"
+}
+
+test "a meter that falls silent in a fault isn't judged until it's back" {
+  tab = open_tab("/")
+  var seen = List<(Text, Int)>()
+  for (hour, minute) in [(14, 49), (14, 50), (15, 34), (15, 35)] {
+    scrub_to(tab, hour, minute)
+    seen.push((tab.texts(css("#line-ferry_hotel .verdict"))[0], tab.count(css("tr.van"))))
+  }
+
+  expect seen
+    == [("Send the van", 1), ("Silent 1 min", 0), ("Silent 45 min", 0), ("Send the van", 1)]
 }

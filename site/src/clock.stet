@@ -11,6 +11,8 @@ pub type DayMinute = Int where midnight <= it <= last_minute
 
 pub fn at(hour: Int, minute: Int) -> Int { midnight + hour * 60 + minute }
 
+pub fn within_day(minute: Int) -> DayMinute { minute.clamp(midnight, last_minute) }
+
 // The time as a clock shows it, such as "07:05", whichever day it falls on.
 pub fn text(minute: Int) -> Text {
   of_day = (minute - midnight).floor_mod(minutes_a_day)

@@ -7,9 +7,56 @@ import ./winter_day
 // The page opens with the morning's trip on its way, and the rush still to come.
 const opening_minute = clock.at(5, 30)
 
+pub table Speed | minutes_a_second: Int {
+  slow          | 1
+  usual         | 5
+  fast          | 20
+}
+
 live whole_day = winter_day.whole_log()
 
 pub var now: DayMinute = opening_minute
+pub var is_playing = false
+pub var speed = Speed.usual
 
 pub live played = @whole_day.until(@now)
 pub live arrivals = Board(@played)
+pub live is_over = @now == clock.last_minute
+
+// Plays or pauses. At the end of the day, it starts again from midnight.
+pub fn toggle() {
+  if @is_over { @now = clock.midnight }
+  @is_playing = not @is_playing
+}
+
+pub fn pause() { @is_playing = false }
+
+// Moving the clock by hand pauses it, so that the chosen minute stays to be read.
+pub fn go_to(minute: Int) {
+  pause()
+  @now = clock.within_day(minute)
+}
+
+pub fn step(minutes: Int) { go_to(@now + minutes) }
+
+pub fn set_speed(chosen: Speed) { @speed = chosen }
+
+task play {
+  run while @is_playing
+
+  var last_frame = await Window.next_frame(), minutes_owed = 0.0
+  loop {
+    frame = await Window.next_frame()
+
+    // A hidden tab gets no frames, and shouldn't leap ahead when it's shown again.
+    seconds = min(frame - last_frame, 250.0) / 1000.0
+    last_frame = frame
+    minutes_owed += seconds * F64(@speed.minutes_a_second)
+    while minutes_owed >= 1.0 {
+      minutes_owed -= 1.0
+      @now = clock.within_day(@now + 1)
+    }
+
+    if @is_over { pause() }
+  }
+}

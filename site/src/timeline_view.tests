@@ -1,0 +1,39 @@
+import test_tabs { css, open_tab, wait }
+import ./reading_back { open_at, scrub_to, time }
+
+with test_tabs
+
+test "the plant's figures follow the clock" {
+  tab = open_at(5, 0)
+  expect tab.texts(css(".timeline dt, .timeline dd"))
+    == ["Boiler tripped", "55.6°", "Flow", "180 m³/h"]
+  scrub_to(tab, 7, 0)
+  expect tab.texts(css(".timeline dt, .timeline dd"))
+    == ["Leaving the plant", "86.3°", "Flow", "414 m³/h"]
+  expect tab.has_text(css("hgroup"), "It’s −9.0°C outdoors.")
+}
+
+test "the chart stops at the present minute, even in the middle of a trip" {
+  tab = open_at(5, 0)
+
+  // Five o'clock is 300 of 1,439 minutes across. The water is at 55.6°, and the flow is 3,000.
+  expect (tab.attribute(css(".supply"), "d") else "").ends_with("L20.85 38.4")
+  expect (tab.attribute(css(".flow-area"), "d") else "").ends_with("L20.85 81.25V100H0Z")
+  expect tab.attribute(css(".trip-band"), "d") == "M19.81 0V100H20.85V0Z"
+  expect tab.attribute(css(".playhead"), "style") == "left: 20.85%;"
+}
+
+test "dragging along the chart takes the clock to the hour under the pointer" {
+  set_time_limit(120s)
+  tab = open_tab("/")
+  width = tab.bounding_box("Time of day").width
+  tab.click("Play")
+  tab.point_at("Time of day", width / 4.0, 20.0)
+  tab.pointer_down()
+  tab.point_at("Time of day", width * 725.0 / 1_439.0, 20.0)
+  tab.pointer_up()
+  wait(3s)
+
+  // A pixel is more than a minute wide.
+  expect "12:04" <= time(tab) <= "12:06"
+}
