@@ -28,7 +28,13 @@ small { color: var(--muted-foreground); font-size: 0.78rem }
 .controls .play { width: 6.25rem }
 .controls select { width: auto }
 
+/* There's room for the longest advice, so the board doesn't jump as it changes. */
+.advice { min-height: 4.75rem; padding-left: 0.5rem }
+.advice h2 { font-size: clamp(1.1rem, 4vw, 1.35rem); font-weight: 700; letter-spacing: -0.015em }
+.advice p { color: var(--muted-foreground); font-size: 0.875rem; line-height: 1.4 }
+
 @media (max-width: 52rem) {
+  .advice { min-height: 7rem; padding: 0 }
   .masthead { display: grid; grid-template-columns: 1fr auto; column-gap: 1rem }
   .controls { grid-area: 2 / 1 / 3 / 3; margin: 0 }
 }

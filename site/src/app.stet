@@ -1,3 +1,5 @@
+import ./advice
+import ./board { Board }
 import ./board_view { BoardTable }
 import ./clock
 import ./controls_view { Controls }
@@ -18,6 +20,16 @@ view Page() {
       <p class="clock" role="timer">{clock.text(replay.now)}</p>
     </header>
     <Timeline log={replay.played} on.grab={replay.pause()} on.scrub={replay.go_to(value)}/>
+    <Advice board={replay.arrivals}/>
     <BoardTable board={replay.arrivals}/>
   </main>
+}
+
+view Advice(board: Board) {
+  <div class="advice">
+    <h2 aria-live="polite" class.cold={not advice.van_stops(board).is_empty()}>
+      {advice.headline(board)}
+    </h2>
+    <p>{advice.details(board).join(" ")}</p>
+  </div>
 }

@@ -3,7 +3,7 @@ import ./clock { DayMinute }
 import ./log { Log }
 import ./meters { Meter }
 import ./network { Building }
-import ./trips { Arrival, Slug }
+import ./trips { Arrival, Slug, Trip }
 import ./water { Journey }
 
 pub data Line { key building: Building, journey: Journey, meter: Meter, arrival: Arrival? }
@@ -19,19 +19,30 @@ pub fn Board.new(log: Log) -> Board {
   claim every line in result.lines {
     line.journey == water.journey(log, line.building.distance, log.now())
       and line.meter == meters.meter(log, line.building, log.now())
+      and line.meter.needs_van() == reads_short(log, line.building)
   }
 
-  now = log.now()
   found = trips.find(log)
-  lines = Building.all.map(building => Line {
-    building,
-    journey: water.journey(log, building.distance, now),
-    meter: meters.meter(log, building, now),
-    arrival: trips.next_arrival(log, found, building.distance),
-  })
-
+  lines = Building.all.map(building => line_for(log, building, found))
   slugs = found.filter_map(trip => trip.slug(log).between(0, network.far_end))
-  Board { now, lines, slugs, hour_marks: hour_marks(log) }
+  Board { now: log.now(), lines, slugs, hour_marks: hour_marks(log) }
+}
+
+// Whether a reading from this very minute is more than three degrees below what's expected.
+pub spec fn reads_short(log: Log, building: Building) -> Bool {
+  expected = water.journey(log, building.distance, log.now()).expected
+  log.latest().readings.get(building) is some(measured) and measured < expected - 30
+}
+
+fn line_for(log: Log, building: Building, found: [Trip]) -> Line {
+  claim result.building == building and result.meter.needs_van() == reads_short(log, building)
+
+  Line {
+    building,
+    journey: water.journey(log, building.distance, log.now()),
+    meter: meters.meter(log, building, log.now()),
+    arrival: trips.next_arrival(log, found, building.distance),
+  }
 }
 
 pub fn Board.line(self, building: Building) -> Line { @lines[Int(building)] }

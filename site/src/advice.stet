@@ -1,0 +1,65 @@
+// The board summed up in a few sentences, beginning with where to send the van.
+import ./board { Board, Line, reads_short }
+import ./clock
+import ./log { Log }
+import ./words { degrees }
+
+pub fn van_stops(board: Board) -> List<Line> { board.lines.filter(line => line.meter.needs_van()) }
+
+// The van goes to each building whose fresh reading is short, and to no other. So it's never sent
+// on the word of a silent meter.
+pub proof fn the_van_goes_by_fresh_readings(log: Log) {
+  claim every line in van_stops(Board(log)) { reads_short(log, line.building) }
+  claim every line in Board(log).lines {
+    if reads_short(log, line.building) { van_stops(Board(log)).has(line) }
+  }
+}
+
+pub fn headline(board: Board) -> Text {
+  stops = van_stops(board)
+  if not stops.is_empty() { return "Send the van to {names(stops)}." }
+
+  // An all-clear would vouch for the silent meters too.
+  if board.lines.any(line => line.meter.is_silent()) {
+    return "No reporting meter calls for the van."
+  }
+
+  "No building needs the van."
+}
+
+pub fn details(board: Board) -> List<Text> {
+  board.lines.filter_map(shortfall)
+    + trip_news(board)
+    + board.lines.filter_map(line => silence(line, board.now))
+}
+
+fn shortfall(line: Line) -> Text? {
+  :reporting(reading, :cold_by_itself) = line.meter else return none
+  "{line.building.title} is {degrees(line.journey.expected - reading.temperature)} colder than it should be."
+}
+
+fn silence(line: Line, now: Int) -> Text? {
+  :silent(last) = line.meter else return none
+  length = if last is some(reading) { "for {clock.span(now - reading.minute)}" } else { "today" }
+  "There’s been no reading from {line.building.title} {length}."
+}
+
+fn trip_news(board: Board) -> List<Text> {
+  var news = List<Text>()
+  reached = board.lines.filter(line => line.arrival is some(:here(_)))
+  if not reached.is_empty() { news.push("is at {names(reached)}") }
+  for line in board.lines {
+    some(:due(minute, _)) = line.arrival else continue
+    news.push("is due at {line.building.title} in {clock.span(minute - board.now)}")
+    break
+  }
+
+  if news.is_empty() { return ["There’s no boiler trip in the pipes."] }
+  ["Cool water from a boiler trip {news.join(", and ")}."]
+}
+
+fn names(lines: [Line]) -> Text {
+  titles = lines.map(line => line.building.title)
+  if titles.size <= 2 { return titles.join(" and ") }
+  "{titles[..titles.size - 1].join(", ")} and {titles[titles.size - 1]}"
+}
