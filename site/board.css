@@ -14,6 +14,8 @@
 .board :is(th, td):is(:nth-child(3), :nth-child(6)) { padding-left: 1.25rem }
 
 .board .name { font-weight: 700 }
+.board .name:has([aria-expanded="true"]) { box-shadow: inset 3px 0 var(--foreground) }
+.board tr:has([aria-expanded="true"]) { --row-background: var(--accent) }
 .board .verdict { color: var(--muted-foreground) }
 .board .verdict svg { margin-right: 0.4em; vertical-align: -0.15em }
 .board .silent .verdict { color: var(--foreground); font-style: italic }

@@ -1,6 +1,7 @@
 @import "stet/look";
 @import "./board.css";
 @import "./timeline.css";
+@import "./side.css";
 
 /* The page is ink on paper. Its one color, blue, is kept for water that's colder than it should be. */
 @palette { color: #1447e6; gray: warm; buttons: ink }
@@ -32,6 +33,14 @@ small { color: var(--muted-foreground); font-size: 0.78rem }
 .advice { min-height: 4.75rem; padding-left: 0.5rem }
 .advice h2 { font-size: clamp(1.1rem, 4vw, 1.35rem); font-weight: 700; letter-spacing: -0.015em }
 .advice p { color: var(--muted-foreground); font-size: 0.875rem; line-height: 1.4 }
+
+.desk { display: grid; grid-template-columns: minmax(0, 1fr) clamp(21rem, 28%, 27rem); gap: 1.5rem 2.25rem }
+.footnote { padding: 0.6rem 0.5rem 0; color: var(--muted-foreground); font-size: 0.8rem }
+.footnote b { color: var(--foreground) }
+
+@media (max-width: 68rem) {
+  .desk { grid-template-columns: minmax(0, 1fr) }
+}
 
 @media (max-width: 52rem) {
   .advice { min-height: 7rem; padding: 0 }

@@ -3,8 +3,10 @@ import ./board { Board }
 import ./board_view { BoardTable }
 import ./clock
 import ./controls_view { Controls }
+import ./meters
 import ./replay
 import ./timeline_view { Timeline }
+import ./trace_view { TracePanel }
 import ./words { degrees }
 
 view Page() {
@@ -20,8 +22,26 @@ view Page() {
       <p class="clock" role="timer">{clock.text(replay.now)}</p>
     </header>
     <Timeline log={replay.played} on.grab={replay.pause()} on.scrub={replay.go_to(value)}/>
-    <Advice board={replay.arrivals}/>
-    <BoardTable board={replay.arrivals}/>
+    <div class="desk">
+      <section aria-label="Arrivals board">
+        <Advice board={replay.arrivals}/>
+        <BoardTable
+          board={replay.arrivals}
+          traced={replay.traced}
+          on.choose={replay.toggle_trace(value)}
+        />
+        <p class="footnote">
+          <b>"Choose any line to trace its reading back to the plant. "</b>
+          "Times that are due assume that the present flow will hold. The van goes where a fresh "
+          "reading is more than {degrees(meters.tolerance)} below what it should be."
+        </p>
+      </section>
+      <aside>
+        if replay.traced is some(building) {
+          <TracePanel log={replay.played} building={building} on.close={replay.close_trace()}/>
+        }
+      </aside>
+    </div>
   </main>
 }
 

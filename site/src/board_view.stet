@@ -14,7 +14,7 @@ data Row { building: Building }
 
 Row is fields.Fields
 
-pub view BoardTable(board: Board) {
+pub view BoardTable(board: Board, traced: Building?, on.choose: Building) {
   live rows = Building.all.map(building => Row { building })
   live columns = [
     column("name", "Building"),
@@ -46,7 +46,15 @@ pub view BoardTable(board: Board) {
         class.van={line.meter.needs_van()}
         class.silent={line.meter.is_silent()}
       >
-        view cell(_, field) { <Cell board={board} line={line} field={field}/> }
+        view cell(_, field) {
+          <Cell
+            board={board}
+            line={line}
+            field={field}
+            is_traced={traced == line.building}
+            on.choose={on.choose(line.building)}
+          />
+        }
       </data_table.TableRow>
     }
   </data_table.Table>
@@ -57,9 +65,19 @@ fn column(field: Literal, label: Str, numeric: Bool = false) -> data_table.Colum
   data_table.column(field, label, numeric: numeric, cell_class: "{field}", has_data: false)
 }
 
-view Cell(board: Board, line: Line, field: Str) {
+view Cell(board: Board, line: Line, field: Str, is_traced: Bool, on.choose) {
   match field {
-    "name" => "{line.building.title}"
+    "name" => {
+      <button
+        id="trace-{line.building.name}"
+        class="plain row-link"
+        aria-label="Trace {line.building.title}"
+        aria-expanded={is_traced}
+        on.click={on.choose()}
+      >
+        {line.building.title}
+      </button>
+    }
     "pipe" => <Pipe board={board} distance={line.building.distance}/>
     "left" => {
       <b>{clock.text(line.journey.left)}</b>

@@ -2,6 +2,7 @@
 // the part of it that has been played.
 import ./board { Board }
 import ./clock { DayMinute }
+import ./network { Building }
 import ./winter_day
 
 // The page opens with the morning's trip on its way, and the rush still to come.
@@ -18,6 +19,7 @@ live whole_day = winter_day.whole_log()
 pub var now: DayMinute = opening_minute
 pub var is_playing = false
 pub var speed = Speed.usual
+pub var traced: Building? = none
 
 pub live played = @whole_day.until(@now)
 pub live arrivals = Board(@played)
@@ -38,6 +40,22 @@ pub fn go_to(minute: Int) {
 }
 
 pub fn step(minutes: Int) { go_to(@now + minutes) }
+
+// Goes to a minute, and traces that building's reading there, or else none.
+pub fn jump(minute: Int, building: Building?) {
+  go_to(minute)
+  @traced = building
+  if building is not none { Window.focus("trace-heading") }
+}
+
+pub fn toggle_trace(building: Building) {
+  if @traced == building { close_trace() } else { jump(@now, building) }
+}
+
+pub fn close_trace() {
+  if @traced is some(building) { Window.focus("trace-{building.name}") }
+  @traced = none
+}
 
 pub fn set_speed(chosen: Speed) { @speed = chosen }
 

@@ -1,0 +1,25 @@
+/* The panels beside the board. */
+aside { display: grid; gap: 0.5rem; align-content: start; min-width: 0 }
+aside header { display: flex; align-items: center; justify-content: space-between; min-height: 2.25rem; border-bottom: 2px solid }
+aside h2 { font-size: 1rem; font-weight: 700; outline: none }
+aside h2 span { font-weight: 400 }
+aside ol { margin: 0; padding: 0; list-style: none }
+aside li { margin: 0 }
+aside li > button { width: 100%; text-align: start }
+aside li > button:enabled:hover { background: var(--secondary) }
+
+.story { min-height: 4.2em; margin: 0.6rem 0; line-height: 1.4 }
+
+.stops button { position: relative; display: grid; grid-template-columns: 4.4rem 1fr auto; align-items: baseline; padding: 0.15rem 0.25rem; opacity: 1 }
+.stops button::before, .stops button::after { content: ""; position: absolute; left: 3.6rem; translate: -50% 0 }
+.stops button::before { inset-block: 0; width: 2px; background: var(--foreground) }
+.stops button::after { top: calc(50% - 5px); width: 10px; height: 10px; border: 2px solid var(--foreground); border-radius: 50%; background: var(--background) }
+.stops li:first-child button::before { top: 50% }
+.stops li:last-child button::before { bottom: 50% }
+.stops li:is(:first-child, :last-child) button { font-weight: 700 }
+.stops li:is(:first-child, :last-child) button::after { background: var(--foreground) }
+
+/* With no room beside the board, the trace rises over the foot of the window. */
+@media (max-width: 68rem) {
+  .trace { position: fixed; z-index: 10; inset: auto 0 0 auto; width: min(100%, 28rem); max-height: 62dvh; overflow-y: auto; padding: 0.25rem 1rem 1rem; border: 1px solid var(--faint); background: var(--background); box-shadow: 0 0 2rem #0004 }
+}

@@ -1,0 +1,72 @@
+// The panel that follows one reading back to its departure.
+import icons { Icon }
+import ./clock
+import ./log { Log, Tenths }
+import ./network { Building }
+import ./replay
+import ./tracing { Trace }
+import ./words { degrees }
+
+pub view TracePanel(log: Log, building: Building, on.close) {
+  live found = tracing.latest(log, building)
+
+  <section class="trace" aria-label="Trace">
+    <header>
+      <h2 id="trace-heading" tabindex="-1">
+        {building.title}
+        if @found is some(shown) {
+          <span>
+            if shown.meter.is_silent() { " last" }
+            " read {degrees(shown.reading.temperature)} at {clock.text(shown.reading.minute)}"
+          </span>
+        }
+      </h2>
+      <button class="ghost icon small" aria-label="Close the trace" on.click={on.close()}>
+        <Icon name={icons.x}/>
+      </button>
+    </header>
+    if @found is some(shown) {
+      <p class="story">
+        "{shown.story()} "
+        <strong class.cold={shown.meter.needs_van()}>{shown.conclusion(log.now())}</strong>
+      </p>
+      <CallingPoints shown={shown}/>
+    } else {
+      <p class="story">"This meter has sent nothing today, so there’s no reading to trace."</p>
+    }
+  </section>
+}
+
+view CallingPoints(shown: Trace) {
+  <ol class="stops" aria-label="Where this water has been">
+    <CallingPoint minute={shown.journey.left} building={none} temperature={shown.journey.left_at}/>
+    for stop in shown.stops {
+      <CallingPoint minute={stop.minute} building={stop.building} temperature={stop.temperature}/>
+    }
+    <CallingPoint
+      minute={shown.reading.minute}
+      building={shown.building}
+      temperature={shown.reading.temperature}
+    />
+  </ol>
+}
+
+// With no building, it's the plant. The replay can't go back to the evening before.
+view CallingPoint(minute: Int, building: Building?, temperature: Tenths?) {
+  is_yesterday = minute < clock.midnight
+
+  <li>
+    <button class="plain" disabled={is_yesterday} on.click={replay.jump(minute, building)}>
+      <b>"{clock.text(minute)} "</b>
+      <span>
+        "{building?.title else "Left the plant"} "
+        if is_yesterday { <small>"yesterday "</small> }
+      </span>
+      if temperature is some(tenths) {
+        <span>{degrees(tenths)}</span>
+      } else {
+        <small>"no reading"</small>
+      }
+    </button>
+  </li>
+}

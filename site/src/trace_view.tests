@@ -1,0 +1,71 @@
+import test_tabs { css, open_tab, wait }
+import ./reading_back { open_at, scrub_to, time }
+
+with test_tabs
+
+test "the complaint at seven is traced to what left the plant at five" {
+  tab = open_at(7, 0)
+  tab.click("Trace Heron Court")
+  expect tab.texts(css(".trace h2, .story")) == [
+    "Heron Court read 53.1° at 07:00",
+    "This water left the plant at 05:00, with the boiler tripped, at 55.6°. After 2 h 00 min in "
+      + "the pipes, it should have arrived at 53.1°. The trip explains it. No van is needed.",
+  ]
+  expect tab.texts(css(".stops b")) == ["05:00", "05:15", "05:28", "05:59", "06:25", "07:00"]
+  tab.click(css(".stops li:first-child button"))
+  expect time(tab) == "05:00" and tab.is_visible("Boiler tripped") and tab.count(css(".trace")) == 0
+}
+
+test "a calling point has the reading that the board showed in that minute" {
+  tab = open_at(6, 25)
+  reading = tab.texts(css("#line-infirmary .measured"))[0]
+  scrub_to(tab, 7, 0)
+  tab.click("Trace Heron Court")
+  tab.click("06:25 Infirmary {reading}")
+  expect tab.texts(css(".trace h2")) == ["Infirmary read {reading} at 06:25"]
+}
+
+test "a building's own fault is traced to water that left warm" {
+  tab = open_at(7, 0)
+  tab.click("Trace Hill School")
+  expect tab.texts(css(".story strong")) == ["It’s 14.3° colder than that. Send the van."]
+  stops = tab.texts(css(".stops li"))
+  expect stops[0] == "05:39 Left the plant 86.3°" and stops[5] == "07:00 Hill School 69.3°"
+  expect stops[4].ends_with("Almshouses no reading")
+}
+
+test "a silent meter's last reading is traced, with no verdict" {
+  tab = open_at(7, 0)
+  tab.click("Trace Almshouses")
+  expect tab.texts(css(".trace h2, .story strong")) == [
+    "Almshouses last read 82.0° at 05:07",
+    "The meter has been silent for 1 h 53 min, so there’s no verdict.",
+  ]
+  expect tab.texts(css(".stops b"))[0] == "03:24"
+}
+
+test "a departure from the evening before says so, and can't be gone to" {
+  tab = open_at(0, 0)
+  tab.click("Trace Fell View")
+  expect tab.has_text(css(".stops li:first-child"), "Left the plant yesterday")
+  expect tab.is_disabled(css(".stops li:first-child button"))
+}
+
+test "tracing pauses the replay, and the trace follows the clock once it plays again" {
+  tab = open_tab("/")
+  tab.click("Play")
+  tab.click("Trace Library")
+  wait(1s)
+  expect time(tab) == "05:30"
+  tab.click("Play")
+  wait(1100ms)
+  expect tab.has_text(css(".trace h2"), "at 05:35")
+}
+
+test "a trace closes by its button or a second click, and gives back the focus" {
+  tab = open_tab("/")
+  tab.click("Trace Library")
+  expect tab.is_focused(css(".trace h2"))
+  tab.click(each("Close the trace", "Trace Library"))
+  expect tab.count(css(".trace")) == 0 and tab.is_focused("Trace Library")
+}
