@@ -10,6 +10,15 @@ aside li > button:enabled:hover { background: var(--secondary) }
 
 .story { min-height: 4.2em; margin: 0.6rem 0; line-height: 1.4 }
 
+aside text { fill: var(--muted-foreground); font-size: 11px; paint-order: stroke; stroke: var(--background); stroke-width: 3px }
+
+.trace-chart { display: block; width: 100%; margin-bottom: 0.5rem; cursor: crosshair }
+.trace-chart .grid { stroke: var(--border) }
+.trace-chart .tick { text-anchor: middle; font-size: 10px }
+.trace-chart .expected { stroke: var(--faint); stroke-width: 6 }
+.crossing { fill: var(--foreground); stroke: var(--foreground) }
+.crossing line { stroke-dasharray: 3 3 }
+
 .stops button { position: relative; display: grid; grid-template-columns: 4.4rem 1fr auto; align-items: baseline; padding: 0.15rem 0.25rem; opacity: 1 }
 .stops button::before, .stops button::after { content: ""; position: absolute; left: 3.6rem; translate: -50% 0 }
 .stops button::before { inset-block: 0; width: 2px; background: var(--foreground) }

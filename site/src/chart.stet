@@ -8,6 +8,12 @@ pub fn Scale.place(self, value: Int) -> F64 {
   (position * 100.0).round() / 100.0
 }
 
+// The nearest value on the scale to a position.
+pub fn Scale.value_at(self, position: F64) -> Int {
+  value = F64(@low) + F64(@high - @low) * (position - @from) / (@to - @from)
+  value.round().to_int_clamped(@low, @high)
+}
+
 // An SVG path through each minute's value. It breaks where there's none, and doesn't guess.
 pub fn path(x: Scale, y: Scale, first: Int, last: Int, value_at: fn(Int) -> Int?) -> Text {
   var steps = "", is_drawing = false

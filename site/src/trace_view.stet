@@ -4,6 +4,7 @@ import ./clock
 import ./log { Log, Tenths }
 import ./network { Building }
 import ./replay
+import ./trace_chart_view { TraceChart }
 import ./tracing { Trace }
 import ./words { degrees }
 
@@ -30,6 +31,7 @@ pub view TracePanel(log: Log, building: Building, on.close) {
         "{shown.story()} "
         <strong class.cold={shown.meter.needs_van()}>{shown.conclusion(log.now())}</strong>
       </p>
+      <TraceChart log={log} shown={shown} on.pick={replay.jump(value, building)}/>
       <CallingPoints shown={shown}/>
     } else {
       <p class="story">"This meter has sent nothing today, so there’s no reading to trace."</p>

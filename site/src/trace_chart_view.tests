@@ -1,0 +1,34 @@
+import test_tabs { BrowserTab, css }
+import ./reading_back { open_at, time }
+
+with test_tabs
+
+fn drawn(tab: BrowserTab, selector: Str, attribute: Str) -> Text {
+  tab.attribute(css(".trace-chart {selector}"), attribute) else ""
+}
+
+// At seven, the chart runs from 02:00 at x = 15 to 07:00 at x = 365, and a degree is one unit high.
+test "the chart joins the departure to the reading" {
+  tab = open_at(7, 0)
+  tab.click("Trace Hill School")
+  expect ["x1", "y1", "x2", "y2"].map(name => drawn(tab, ".crossing line", name))
+    == ["270.5", "18.7", "365", "115.7"]
+  expect drawn(tab, ".supplied", "d").contains("L225 49.4L")
+  expect drawn(tab, ".expected", "d").ends_with("L365 101.4")
+  expect drawn(tab, ".measured", "d").ends_with("L365 115.7")
+}
+
+test "a silent meter's curve ends at its last reading" {
+  tab = open_at(7, 0)
+  tab.click("Trace Almshouses")
+  expect drawn(tab, ".measured", "d").ends_with("L233.17 103")
+}
+
+test "a click in the middle of the chart traces the reading from two and a half hours before" {
+  set_time_limit(120s)
+  test_tabs.browser_only()
+  tab = open_at(7, 0)
+  tab.click("Trace Library")
+  tab.click(css(".trace-chart"))
+  expect time(tab) == "04:30" and tab.has_text(css(".trace h2"), "at 04:30")
+}
