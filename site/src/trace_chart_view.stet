@@ -19,7 +19,7 @@ pub view TraceChart(log: Log, shown: Trace, on.pick: Int) {
     viewBox="0 0 {width} 168"
     role="img"
     aria-label="Temperatures at the plant and at {shown.building.title}"
-    on.click={on.pick(@across.value_at(event.x * width / event.width))}
+    on.click={on.pick(@across.value_at(clicked_x(event)))}
   >
     for hour in @across.low.ceil_div(60)..=@across.high / 60 {
       x = @across.place(hour * 60)
@@ -32,6 +32,10 @@ pub view TraceChart(log: Log, shown: Trace, on.pick: Int) {
     <text x="0" y="90">"At {shown.building.title}, with what it should be in gray"</text>
   </svg>
 }
+
+// A click's position is rounded down to a pixel, which is about a minute, so take the pixel's
+// middle.
+fn clicked_x(click: PointerEvent) -> F64 { (click.x + 0.5) * width / click.width }
 
 // The chart reaches further back when it has to, as for an old reading from a silent meter.
 fn time_scale(now: Int, left: Int) -> Scale {

@@ -26,9 +26,10 @@ test "a silent meter's curve ends at its last reading" {
 
 test "a click in the middle of the chart traces the reading from two and a half hours before" {
   set_time_limit(120s)
-  test_tabs.browser_only()
   tab = open_at(7, 0)
   tab.click("Trace Library")
-  tab.click(css(".trace-chart"))
+  tab.point_at(css(".trace-chart"), 190.0, 100.0)
+  tab.pointer_down()
+  tab.pointer_up()
   expect time(tab) == "04:30" and tab.has_text(css(".trace h2"), "at 04:30")
 }
