@@ -28,6 +28,15 @@ aside text { fill: var(--muted-foreground); font-size: 11px; paint-order: stroke
 .stops li:is(:first-child, :last-child) button { font-weight: 700 }
 .stops li:is(:first-child, :last-child) button::after { background: var(--foreground) }
 
+.diary li { border-bottom: 1px solid var(--border) }
+.diary button { display: grid; grid-template-columns: 3.1rem 1fr; align-items: baseline; padding: 0.35rem 0.25rem; outline-offset: -2px }
+.diary .call span { font-weight: 700 }
+.diary small { display: block; font-weight: 400 }
+
+@media (min-width: 68.01rem) {
+  .diary ol { max-height: 26.5rem; overflow-y: auto; scrollbar-width: thin }
+}
+
 /* With no room beside the board, the trace rises over the foot of the window. */
 @media (max-width: 68rem) {
   .trace { position: fixed; z-index: 10; inset: auto 0 0 auto; width: min(100%, 28rem); max-height: 62dvh; overflow-y: auto; padding: 0.25rem 1rem 1rem; border: 1px solid var(--faint); background: var(--background); box-shadow: 0 0 2rem #0004 }

@@ -3,6 +3,7 @@ import ./board { Board }
 import ./board_view { BoardTable }
 import ./clock
 import ./controls_view { Controls }
+import ./diary_view { Diary }
 import ./meters
 import ./replay
 import ./timeline_view { Timeline }
@@ -39,6 +40,8 @@ view Page() {
       <aside>
         if replay.traced is some(building) {
           <TracePanel log={replay.played} building={building} on.close={replay.close_trace()}/>
+        } else {
+          <Diary log={replay.played}/>
         }
       </aside>
     </div>

@@ -47,3 +47,12 @@ test "it stops at both ends of the day, and can be replayed" {
   wait(1100ms)
   expect time(tab) == "00:05"
 }
+
+test "the evening plays through at the fastest speed" {
+  set_time_limit(120s)
+  tab = open_at(21, 0)
+  tab.type("Speed", "20 min/s")
+  tab.click("Play")
+  wait(3040ms)
+  expect time(tab) == "22:00"
+}

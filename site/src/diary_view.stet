@@ -1,0 +1,29 @@
+// The day's events so far. Each one takes the replay back to its minute.
+import ./clock
+import ./diary
+import ./log { Log }
+import ./replay
+
+pub view Diary(log: Log) {
+  live notes = diary.notes(log)
+
+  <section class="diary">
+    <header><h2>"So far today"</h2></header>
+    if @notes.is_empty() {
+      <p class="story muted">"It has been a quiet night. Play on, or drag along the timeline."</p>
+    }
+    <ol>
+      for i, note in @notes key @notes.size - i {
+        <li class.call={note.happening is :called(_, _, _)}>
+          <button class="plain" on.click={replay.jump(note.minute, note.happening.building())}>
+            <b>"{clock.text(note.minute)} "</b>
+            <span>
+              {note.happening.sentence()}
+              if note.happening is :called(_, _, answer) { <small>" {answer}"</small> }
+            </span>
+          </button>
+        </li>
+      }
+    </ol>
+  </section>
+}
