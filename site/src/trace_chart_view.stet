@@ -10,15 +10,16 @@ const usual_minutes = 300
 const plant_lane = Scale { low: 350, high: 900, from: 70.0, to: 15.0 }
 const building_lane = Scale { low: 350, high: 900, from: 150.0, to: 95.0 }
 
-// A click sends the minute that's under the pointer.
+// A click sends the minute that's under the pointer. Screen readers skip the chart, since the trace
+// is given in words as well, and the timeline reaches the same minutes.
 pub view TraceChart(log: Log, shown: Trace, on.pick: Int) {
   live across = time_scale(log.now(), shown.journey.left)
 
   <svg
     class="trace-chart"
     viewBox="0 0 {width} 168"
-    role="img"
-    aria-label="Temperatures at the plant and at {shown.building.title}"
+    role="presentation"
+    aria-hidden="true"
     on.click={on.pick(@across.value_at(clicked_x(event)))}
   >
     for hour in @across.low.ceil_div(60)..=@across.high / 60 {
