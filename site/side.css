@@ -12,6 +12,20 @@ aside li > button:enabled:hover { background: var(--secondary) }
 
 aside text { fill: var(--muted-foreground); font-size: 11px; paint-order: stroke; stroke: var(--background); stroke-width: 3px }
 
+.map { width: 100%; max-width: 30rem; fill: var(--foreground); text-anchor: middle }
+.main path { fill: none; stroke: var(--faint); stroke-width: 2.5 }
+.main.traced path { stroke: var(--foreground) }
+.main path.slug { stroke: var(--cold); stroke-width: 7 }
+.station { cursor: pointer }
+.station .halo { opacity: 0 }
+.station:is(:hover, .van) .halo { opacity: 0.2 }
+.station .dot { fill: var(--background); stroke: var(--foreground); stroke-width: 1.75 }
+.station.silent .dot { stroke-dasharray: 2 1.93 }
+.station.silent text { font-style: italic }
+.station.traced text { fill: var(--foreground); font-weight: 700 }
+.station.van :is(circle, text) { fill: var(--cold); font-weight: 700 }
+.station.van .dot { stroke: var(--cold) }
+
 .trace-chart { display: block; width: 100%; margin-bottom: 0.5rem; cursor: crosshair }
 .trace-chart .grid { stroke: var(--border) }
 .trace-chart .tick { text-anchor: middle; font-size: 10px }

@@ -4,6 +4,7 @@ import ./board_view { BoardTable }
 import ./clock
 import ./controls_view { Controls }
 import ./diary_view { Diary }
+import ./map_view { NetworkMap }
 import ./meters
 import ./replay
 import ./timeline_view { Timeline }
@@ -38,6 +39,11 @@ view Page() {
         </p>
       </section>
       <aside>
+        <NetworkMap
+          board={replay.arrivals}
+          traced={replay.traced}
+          on.choose={replay.toggle_trace(value)}
+        />
         if replay.traced is some(building) {
           <TracePanel log={replay.played} building={building} on.close={replay.close_trace()}/>
         } else {
