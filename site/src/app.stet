@@ -4,6 +4,7 @@ import ./board_view { BoardTable }
 import ./clock
 import ./controls_view { Controls }
 import ./diary_view { Diary }
+import ./keys
 import ./map_view { NetworkMap }
 import ./meters
 import ./replay
@@ -12,7 +13,7 @@ import ./trace_view { TracePanel }
 import ./words { degrees }
 
 view Page() {
-  <main>
+  <main on.keydown={keys.press(event)}>
     <header class="masthead">
       <hgroup>
         <h1>"Heat arrivals"</h1>
@@ -51,6 +52,7 @@ view Page() {
         }
       </aside>
     </div>
+    <keys.Help/>
   </main>
 }
 

@@ -1,6 +1,7 @@
 // The buttons that drive the replay.
 import icons { Icon }
 import ./clock
+import ./keys
 import ./replay { Speed }
 
 const skip_minutes = 10
@@ -35,5 +36,6 @@ pub view Controls() {
         <option value={speed.name}>"{speed.minutes_a_second} min/s"</option>
       }
     </select>
+    <button class="icon" aria-label="Help" on.click={keys.show_help()}>"?"</button>
   </div>
 }

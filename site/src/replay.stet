@@ -52,6 +52,12 @@ pub fn toggle_trace(building: Building) {
   if @traced == building { close_trace() } else { jump(@now, building) }
 }
 
+// With no trace open, this starts from the top of the board.
+pub fn move_trace(lines: Int) {
+  position = if @traced is some(building) { Int(building) + lines } else { 0 }
+  jump(@now, Building.all[position.clamp(0, Building.all.size - 1)])
+}
+
 pub fn close_trace() {
   if @traced is some(building) { Window.focus("trace-{building.name}") }
   @traced = none

@@ -1,0 +1,32 @@
+import test_tabs { css, open_tab, wait }
+import ./reading_back { time }
+
+with test_tabs
+
+test "the arrow keys step the clock once, even when the slider has the focus" {
+  tab = open_tab("/")
+  tab.press("shift+right")
+  tab.press("left")
+  expect time(tab) == "06:29"
+  tab.press_in("Time of day", "right")
+  expect time(tab) == "06:30"
+}
+
+test "the keys move the trace along the board, and close it" {
+  tab = open_tab("/")
+  for key in ["j", "k", "j"] { tab.press(key) }
+  expect tab.has_text(css(".trace h2"), "Library read")
+  tab.press("escape")
+  expect tab.count(css(".trace")) == 0
+}
+
+test "the help pauses the replay, and Escape closes only the help" {
+  tab = open_tab("/")
+  for key in ["j", "p"] { tab.press(key) }
+  wait(1100ms)
+  tab.click("Help")
+  wait(2s)
+  expect time(tab) == "05:35" and tab.count(css("dialog")) == 1
+  tab.press("escape")
+  expect tab.count(css("dialog")) == 0 and tab.count(css(".trace")) == 1
+}
