@@ -19,6 +19,12 @@ pub fn text(minute: Int) -> Text {
   "{(of_day / 60).zero_pad(2)}:{(of_day % 60).zero_pad(2)}"
 }
 
+pub fn parse(time: Str) -> DayMinute? {
+  (hours, some(minutes)) = time.cut(':') else return none
+  (hour, minute) = (try hours.to_int(), try minutes.to_int())
+  if 0 <= hour < 24 and 0 <= minute < 60 { at(hour, minute) } else { none }
+}
+
 // A length of time, such as "45 min" or "2 h 05 min".
 pub fn span(minutes: Int) -> Text {
   if minutes < 60 { return "{minutes} min" }
@@ -29,3 +35,5 @@ expect text(at(7, 5)) == "07:05"
 expect [0, midnight - 1, midnight].map(text) == ["18:00", "23:59", "00:00"]
 expect [last_minute, last_minute + 11].map(text) == ["23:59", "00:10"]
 expect [1, 59, 60, 125].map(span) == ["1 min", "59 min", "1 h 00 min", "2 h 05 min"]
+expect parse("07:05") == at(7, 5)
+expect parse(each("", "7", "24:00", "07:60", "-1:00", "noon:00")) is none

@@ -1,5 +1,6 @@
 // Where the replay has got to. The whole day is private to this module, so the views can only see
 // the part of it that has been played.
+import router
 import ./board { Board }
 import ./clock { DayMinute }
 import ./network { Building }
@@ -16,10 +17,10 @@ pub table Speed | minutes_a_second: Int {
 
 live whole_day = winter_day.whole_log()
 
-pub var now: DayMinute = opening_minute
+pub var now: DayMinute = minute_in_address()
 pub var is_playing = false
 pub var speed = Speed.usual
-pub var traced: Building? = none
+pub var traced: Building? = building_in_address()
 
 pub live played = @whole_day.until(@now)
 pub live arrivals = Board(@played)
@@ -41,8 +42,14 @@ pub fn go_to(minute: Int) {
 
 pub fn step(minutes: Int) { go_to(@now + minutes) }
 
-// Goes to a minute, and traces that building's reading there, or else none.
+// Goes to a minute, and traces that building's reading there, or else none. Going back in time
+// wipes later events off the page, so the browser's Back button is the way to return to them.
 pub fn jump(minute: Int, building: Building?) {
+  if minute != @now {
+    router.replace(address(@now, @traced))
+    router.step(address(clock.within_day(minute), building))
+  }
+
   go_to(minute)
   @traced = building
   if building is not none { Window.focus("trace-heading") }
@@ -84,3 +91,35 @@ task play {
     if @is_over { pause() }
   }
 }
+
+// The address names the moment that's paused, so that it can be reloaded or sent to someone.
+task write_address {
+  run while not @is_playing
+  restart on @now, @traced
+
+  // Browsers limit how often an address may change, so wait for a scrub to settle.
+  await sleep(200ms)
+  router.replace(address(@now, @traced))
+}
+
+task follow_history {
+  restart on router.url
+
+  if router.arrival == :back_forward {
+    go_to(minute_in_address())
+    @traced = building_in_address()
+  }
+}
+
+fn address(minute: Int, building: Building?) -> Href {
+  time = clock.text(minute)
+
+  // A colon that came through a hole would be escaped.
+  (hours, minutes) = (time[..2], time[3..])
+  shown = building else return "?at={hours}:{minutes}"
+  "?at={hours}:{minutes}&trace={shown.name}"
+}
+
+fn minute_in_address() -> DayMinute { clock.parse(router.query("at") else "") else opening_minute }
+
+fn building_in_address() -> Building? { Building.from_name(try router.query("trace")) }

@@ -56,3 +56,30 @@ test "the evening plays through at the fastest speed" {
   wait(3040ms)
   expect time(tab) == "22:00"
 }
+
+test "a paused moment and its trace outlast a reload" {
+  tab = open_at(7, 0)
+  tab.click("Trace Heron Court")
+  wait(1s)
+  expect tab.address() == "/?at=07:00&trace=heron_court"
+  tab.reload()
+  expect tab.texts(css(".clock, .trace h2")) == ["07:00", "Heron Court read 53.1° at 07:00"]
+}
+
+test "an address that makes no sense opens the usual first screen" {
+  tab = open_tab("/?at=25:61&trace=castle")
+  expect time(tab) == "05:30" and tab.count(css(".trace")) == 0
+}
+
+test "Back returns from a departure to the reading that was traced" {
+  tab = open_at(7, 0)
+  tab.click("Trace Heron Court")
+  tab.click(css(".stops li:first-child button"))
+  tab.click("Play")
+  wait(1s)
+  tab.back()
+  wait(1s)
+  expect tab.texts(css(".clock, .trace h2")) == ["07:00", "Heron Court read 53.1° at 07:00"]
+  tab.forward()
+  expect tab.texts(css(".clock, .trace h2")) == ["05:00"]
+}
