@@ -1,8 +1,23 @@
 /* The board is extra/data_table, restyled as a printed timetable. */
-.board { container-type: inline-size; border: 0; border-radius: 0; box-shadow: none; background: none }
+.board { border: 0; border-radius: 0; box-shadow: none; background: none }
 .board table { width: 100%; table-layout: fixed; font-size: 0.94rem }
-.board :is(th, td) { height: 2rem; padding: 0 0.5rem; white-space: nowrap; transition: none }
-.board th { height: 2.4rem; padding-top: 0.3rem; vertical-align: top; border-bottom: 2px solid var(--foreground); background: none; color: var(--foreground); font-size: 0.78rem; font-weight: 700 }
+.board :is(th, td) {
+  height: 2rem;
+  padding: 0 0.5rem;
+  white-space: nowrap;
+  box-shadow: none;
+  transition: none;
+}
+.board th {
+  height: 2.4rem;
+  padding-top: 0.3rem;
+  vertical-align: top;
+  border-bottom: 2px solid var(--foreground);
+  background: none;
+  color: var(--foreground);
+  font-size: 0.78rem;
+  font-weight: 700;
+}
 
 /* The widths are fixed so that nothing shifts as the figures change. The pipe takes what's left. */
 .board th:nth-child(1) { width: 8.5rem }
@@ -33,12 +48,49 @@
 }
 .board .van .verdict { font-weight: 700 }
 
-.track { position: relative; height: 2px; background: var(--faint) }
+.track { position: relative; pointer-events: none; height: 2px; background: var(--faint) }
 .track > *, .track::after { position: absolute; top: 50%; translate: 0 -50% }
 .track::after { content: ""; left: 100%; width: 6px; height: 6px; background: var(--foreground) }
 .track .hour { width: 1px; height: 10px; background: var(--muted-foreground) }
 .track .slug { height: 12px; background: var(--cold) }
 
 .board th:has(.hour-labels) { overflow: visible }
-.hour-labels { position: relative; color: var(--muted-foreground); font-size: 0.66rem; font-weight: 400 }
+.hour-labels {
+  position: relative;
+  color: var(--muted-foreground);
+  font-size: 0.66rem;
+  font-weight: 400;
+}
 .hour-labels span { position: absolute; translate: -50% 0 }
+
+@media (max-width: 89rem) {
+  .board th:nth-child(3) { width: 5.5rem }
+  .board .left small { display: none }
+}
+
+/* On a phone, a line folds in two, and its pipe runs underneath. */
+@media (max-width: 56rem) {
+  .board :is(table, thead, tbody) { display: block }
+  .board tr {
+    display: grid;
+    grid-template-columns: 1fr 4.25rem 4.5rem 4.5rem;
+    padding: 0.35rem 0.4rem;
+    border-bottom: 1px solid var(--border);
+  }
+  .board thead tr { border-bottom: 2px solid var(--foreground) }
+  .board tr.van { background: var(--van) }
+  .board tr :is(th, td):nth-child(n) {
+    display: block;
+    width: auto;
+    height: auto;
+    padding: 0;
+    border: 0;
+    overflow: visible;
+    background: none;
+    box-shadow: none;
+  }
+  .board tr th:is(:nth-child(2), :nth-child(n + 6)) { display: none }
+  .board .trip { grid-area: 2 / 1 / 3 / 3; font-size: 0.82rem }
+  .board .verdict { grid-area: 2 / 3 / 3 / 5; text-align: end; font-size: 0.82rem }
+  .board .pipe { grid-area: 3 / 1 / 4 / 5; margin: 0.5rem 6px 0.4rem 0 }
+}

@@ -1,6 +1,12 @@
 /* The panels beside the board. */
 aside { display: grid; gap: 0.5rem; align-content: start; min-width: 0 }
-aside header { display: flex; align-items: center; justify-content: space-between; min-height: 2.25rem; border-bottom: 2px solid }
+aside header {
+  display: flex;
+  align-items: center;
+  justify-content: space-between;
+  min-height: 2.25rem;
+  border-bottom: 2px solid;
+}
 aside h2 { font-size: 1rem; font-weight: 700; outline: none }
 aside h2 span { font-weight: 400 }
 aside ol { margin: 0; padding: 0; list-style: none }
@@ -10,7 +16,13 @@ aside li > button:enabled:hover { background: var(--secondary) }
 
 .story { min-height: 4.2em; margin: 0.6rem 0; line-height: 1.4 }
 
-aside text { fill: var(--muted-foreground); font-size: 11px; paint-order: stroke; stroke: var(--background); stroke-width: 3px }
+aside text {
+  fill: var(--muted-foreground);
+  font-size: 11px;
+  paint-order: stroke;
+  stroke: var(--background);
+  stroke-width: 3px;
+}
 
 .map { width: 100%; max-width: 30rem; fill: var(--foreground); text-anchor: middle }
 .main path { fill: none; stroke: var(--faint); stroke-width: 2.5 }
@@ -33,25 +45,61 @@ aside text { fill: var(--muted-foreground); font-size: 11px; paint-order: stroke
 .crossing { fill: var(--foreground); stroke: var(--foreground) }
 .crossing line { stroke-dasharray: 3 3 }
 
-.stops button { position: relative; display: grid; grid-template-columns: 4.4rem 1fr auto; align-items: baseline; padding: 0.15rem 0.25rem; opacity: 1 }
-.stops button::before, .stops button::after { content: ""; position: absolute; left: 3.6rem; translate: -50% 0 }
+.stops button {
+  position: relative;
+  display: grid;
+  grid-template-columns: 4.4rem 1fr auto;
+  align-items: baseline;
+  padding: 0.15rem 0.25rem;
+  opacity: 1;
+}
+.stops button::before, .stops button::after {
+  content: "";
+  position: absolute;
+  left: 3.6rem;
+  translate: -50% 0;
+}
 .stops button::before { inset-block: 0; width: 2px; background: var(--foreground) }
-.stops button::after { top: calc(50% - 5px); width: 10px; height: 10px; border: 2px solid var(--foreground); border-radius: 50%; background: var(--background) }
+.stops button::after {
+  top: calc(50% - 5px);
+  width: 10px;
+  height: 10px;
+  border: 2px solid var(--foreground);
+  border-radius: 50%;
+  background: var(--background);
+}
 .stops li:first-child button::before { top: 50% }
 .stops li:last-child button::before { bottom: 50% }
 .stops li:is(:first-child, :last-child) button { font-weight: 700 }
 .stops li:is(:first-child, :last-child) button::after { background: var(--foreground) }
 
 .diary li { border-bottom: 1px solid var(--border) }
-.diary button { display: grid; grid-template-columns: 3.1rem 1fr; align-items: baseline; padding: 0.35rem 0.25rem; outline-offset: -2px }
+.diary button {
+  display: grid;
+  grid-template-columns: 3.1rem 1fr;
+  align-items: baseline;
+  padding: 0.35rem 0.25rem;
+  outline-offset: -2px;
+}
 .diary .call span { font-weight: 700 }
 .diary small { display: block; font-weight: 400 }
 
-@media (min-width: 68.01rem) {
-  .diary ol { max-height: 26.5rem; overflow-y: auto; scrollbar-width: thin }
-}
-
 /* With no room beside the board, the trace rises over the foot of the window. */
-@media (max-width: 68rem) {
-  .trace { position: fixed; z-index: 10; inset: auto 0 0 auto; width: min(100%, 28rem); max-height: 62dvh; overflow-y: auto; padding: 0.25rem 1rem 1rem; border: 1px solid var(--faint); background: var(--background); box-shadow: 0 0 2rem #0004 }
+@media (max-width: 78.5rem) {
+  aside {
+    grid-template-columns: repeat(auto-fit, minmax(min(100%, 20rem), 1fr));
+    column-gap: 2.25rem;
+  }
+  .trace {
+    position: fixed;
+    z-index: 10;
+    inset: auto 0 0 auto;
+    width: min(100%, 28rem);
+    max-height: 62dvh;
+    overflow-y: auto;
+    padding: 0.25rem 1rem 1rem;
+    border: 1px solid var(--faint);
+    background: var(--background);
+    box-shadow: 0 0 2rem #0004;
+  }
 }

@@ -22,8 +22,18 @@ small { color: var(--muted-foreground); font-size: 0.78rem }
 .cold { color: var(--cold) }
 
 .masthead { display: flex; align-items: center; justify-content: space-between; gap: 0.75rem 2rem }
-.masthead h1 { font-size: clamp(1.5rem, 5vw, 2.1rem); font-weight: 700; letter-spacing: -0.03em; line-height: 1.1 }
-.clock { font-size: clamp(2.5rem, 9vw, 3.75rem); font-weight: 700; letter-spacing: -0.03em; line-height: 1 }
+.masthead h1 {
+  font-size: clamp(1.5rem, 5vw, 2.1rem);
+  font-weight: 700;
+  letter-spacing: -0.03em;
+  line-height: 1.1;
+}
+.clock {
+  font-size: clamp(2.5rem, 9vw, 3.75rem);
+  font-weight: 700;
+  letter-spacing: -0.03em;
+  line-height: 1;
+}
 
 .controls { display: flex; gap: 0.4rem; margin-left: auto }
 .controls .play { width: 6.25rem }
@@ -34,11 +44,19 @@ small { color: var(--muted-foreground); font-size: 0.78rem }
 .advice h2 { font-size: clamp(1.1rem, 4vw, 1.35rem); font-weight: 700; letter-spacing: -0.015em }
 .advice p { color: var(--muted-foreground); font-size: 0.875rem; line-height: 1.4 }
 
-.desk { display: grid; grid-template-columns: minmax(0, 1fr) clamp(21rem, 28%, 27rem); gap: 1.5rem 2.25rem }
+dialog.help { width: min(38rem, 100% - 1.5rem); max-width: none }
+.help h2 { outline: none }
+.help p { margin-block: 0.75rem; color: var(--foreground) }
+
+.desk {
+  display: grid;
+  grid-template-columns: minmax(0, 1fr) clamp(21rem, 28%, 27rem);
+  gap: 1.5rem 2.25rem;
+}
 .footnote { padding: 0.6rem 0.5rem 0; color: var(--muted-foreground); font-size: 0.8rem }
 .footnote b { color: var(--foreground) }
 
-@media (max-width: 68rem) {
+@media (max-width: 78.5rem) {
   .desk { grid-template-columns: minmax(0, 1fr) }
 }
 
@@ -46,4 +64,20 @@ small { color: var(--muted-foreground); font-size: 0.78rem }
   .advice { min-height: 7rem; padding: 0 }
   .masthead { display: grid; grid-template-columns: 1fr auto; column-gap: 1rem }
   .controls { grid-area: 2 / 1 / 3 / 3; margin: 0 }
+}
+
+/* A phone's board is long, so the clock and its buttons stay in view. */
+@media (max-width: 40rem) and (min-height: 36rem) {
+  html { scroll-padding-top: 7rem }
+  main { padding-top: 0 }
+  .masthead {
+    position: sticky;
+    top: 0;
+    z-index: 9;
+    row-gap: 0.4rem;
+    padding-block: 0.5rem;
+    border-bottom: 1px solid var(--border);
+    background: var(--background);
+  }
+  .masthead hgroup p { display: none }
 }

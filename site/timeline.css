@@ -9,17 +9,64 @@
 .scrubber :is(svg, input) { position: absolute; inset: 0; width: 100%; height: 100% }
 
 /* The real slider lies unseen over the chart. Its thumb is thin so that it lines up with the playhead. */
-.scrubber input { appearance: none; margin: 0; padding: 0; border: 0; opacity: 0; cursor: ew-resize; touch-action: pan-y }
+.scrubber input {
+  appearance: none;
+  margin: 0;
+  padding: 0;
+  border: 0;
+  opacity: 0;
+  cursor: ew-resize;
+  touch-action: pan-y;
+}
 .scrubber input::-webkit-slider-thumb { appearance: none; width: 2px; height: 5rem }
 .scrubber input::-moz-range-thumb { width: 2px; height: 5rem; border: 0 }
 
-.playhead { position: absolute; inset-block: 0; width: 2px; margin-left: -1px; background: var(--foreground); pointer-events: none }
-.playhead::after { content: ""; position: absolute; left: -6px; bottom: -7px; width: 14px; height: 14px; border-radius: 50%; background: inherit }
+.playhead {
+  position: absolute;
+  inset-block: 0;
+  width: 2px;
+  margin-left: -1px;
+  background: var(--foreground);
+  pointer-events: none;
+}
+.playhead::after {
+  content: "";
+  position: absolute;
+  left: -6px;
+  bottom: -7px;
+  width: 14px;
+  height: 14px;
+  border-radius: 50%;
+  background: inherit;
+}
 input:focus-visible + .playhead::after { outline: 2px solid var(--ring); outline-offset: 2px }
 
-.hour-line { position: absolute; top: 0; padding: 5.3rem 0 0 0.25rem; border-left: 1px solid color-mix(in srgb, var(--foreground) 12%, transparent); font-size: 0.7rem; line-height: 1.2 }
+.hour-line {
+  position: absolute;
+  top: 0;
+  padding: 5.3rem 0 0 0.25rem;
+  border-left: 1px solid color-mix(in srgb, var(--foreground) 12%, transparent);
+  font-size: 0.7rem;
+  line-height: 1.2;
+}
 
-.curve { fill: none; stroke: var(--foreground); stroke-width: 1.5; stroke-linejoin: round; vector-effect: non-scaling-stroke }
+.unplayed {
+  position: absolute;
+  top: 50%;
+  left: 76%;
+  translate: -50% -50%;
+  padding: 0.2rem;
+  background: var(--background);
+  white-space: nowrap;
+}
+
+.curve {
+  fill: none;
+  stroke: var(--foreground);
+  stroke-width: 1.5;
+  stroke-linejoin: round;
+  vector-effect: non-scaling-stroke;
+}
 .flow-area { fill: var(--foreground); opacity: 0.07 }
 .trip-band { fill: var(--cold); opacity: 0.25 }
 

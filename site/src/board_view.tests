@@ -7,6 +7,7 @@ with test_tabs
 
 test "each line says when its water left, how warm it should be and how warm it is" {
   tab = open_tab("/")
+  tab.resize(1440, 900)  // A narrower board leaves out how long ago the water left.
   expect tab.texts(css("td.name")) == Building.all.map(building => "{building.title}")
   expect line(tab, :town_baths)
     == "05:16 14 min ago | 85.6° | 85.1° | Passed 05:01–05:27 | As expected"
@@ -50,6 +51,7 @@ test "a trip isn't announced until it happens, and then draws nearer through the
 
 test "at seven, the school stands out, though Heron Court is colder" {
   tab = open_at(7, 0)
+  tab.resize(1440, 900)
   expect tab.texts(css("tr.van .name")) == ["Hill School"]
   expect line(tab, :hill_school)
     == "05:39 1 h 21 min ago | 83.6° | 69.3° | Passed 06:33–06:46 | Send the van"

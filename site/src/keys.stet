@@ -41,9 +41,9 @@ pub fn show_help() {
 pub view Help() {
   if @shows_help {
     <dialog.Dialog class="help" aria-label="How to read the board" on.close={@shows_help = false}>
-      <h2>"How to read the board"</h2>
+      <h2 tabindex="-1" autofocus>"How to read the board"</h2>
       <p>
-        "Hot water takes up to four hours to cross Eldwick. Each line says when the water that’s "
+        "Hot water can take four hours to cross Eldwick. Each line says when the water that’s "
         "there now " <b>"left the plant"</b> ", how warm it " <b>"should be"</b>
         " after its journey, and how warm the meter says it " <b>"is"</b> "."
       </p>

@@ -21,6 +21,11 @@ pub view Timeline(log: Log, on.grab, on.scrub: Int) {
           {clock.text(clock.at(hour, 0))}
         </small>
       }
+      if @now < clock.at(12, 0) {
+        <small class="unplayed">
+          "Still to come. " <span class="wide-only">"Press Play, or drag to any minute."</span>
+        </small>
+      }
       <input
         type="range"
         aria-label="Time of day"
