@@ -26,6 +26,7 @@ test "the pipes show how far the trip and each hour's water have got" {
   expect tab.attribute(css("#line-fell_view .slug"), "style") == "left: 8%; width: 11.8%;"
   expect tab.attribute(css("#line-library .slug"), "style") == "left: 64.6%; width: 35.4%;"
   expect tab.attribute(css("#line-library .track"), "style") == "width: 12.5%;"
+  expect tab.attribute(css("#line-ropewalk .hour"), "style") == "left: 75.9%;"
   expect tab.count(css("#line-town_baths .slug")) == 0
   expect tab.texts(css(".hour-labels span")) == ["02:00", "03:00", "04:00", "05:00"]
   expect tab.attribute(css(".hour-labels span", text: "04:00"), "style") == "left: 38.4%;"

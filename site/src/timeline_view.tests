@@ -37,3 +37,11 @@ test "dragging along the chart takes the clock to the hour under the pointer" {
   // A pixel is more than a minute wide.
   expect "12:04" <= time(tab) <= "12:06"
 }
+
+test "taking hold of the slider stops the clock before it's moved" {
+  tab = open_tab("/")
+  tab.click("Play")
+  tab.fire_event("Time of day", "pointerdown")
+  wait(1s)
+  expect time(tab) == "05:30"
+}

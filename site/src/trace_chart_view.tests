@@ -33,3 +33,11 @@ test "a click in the middle of the chart traces the reading from two and a half 
   tab.pointer_up()
   expect time(tab) == "04:30" and tab.has_text(css(".trace h2"), "at 04:30")
 }
+
+test "the chart reaches further back for a departure that's five hours old" {
+  tab = open_at(8, 24)
+  tab.click("Trace Almshouses")
+
+  // The water left at 03:24, which is 20 minutes into a chart of 320.
+  expect drawn(tab, ".crossing line", "x1") == "36.88"
+}

@@ -69,3 +69,9 @@ test "a trace closes by its button or a second click, and gives back the focus" 
   tab.click(each("Close the trace", "Trace Library"))
   expect tab.count(css(".trace")) == 0 and tab.is_focused("Trace Library")
 }
+
+test "a reading that's as expected needs no van" {
+  tab = open_at(7, 0)
+  tab.click("Trace Library")
+  expect tab.texts(css(".story strong")) == ["The reading agrees. No van is needed."]
+}
