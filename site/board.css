@@ -73,7 +73,7 @@
   .board :is(table, thead, tbody) { display: block }
   .board tr {
     display: grid;
-    grid-template-columns: 1fr 4.25rem 4.5rem 4.5rem;
+    grid-template-columns: 1fr 3.75rem 4.5rem 4rem;
     padding: 0.35rem 0.4rem;
     border-bottom: 1px solid var(--border);
   }

@@ -64,6 +64,8 @@ dialog.help { width: min(38rem, 100% - 1.5rem); max-width: none }
   .advice { min-height: 7rem; padding: 0 }
   .masthead { display: grid; grid-template-columns: 1fr auto; column-gap: 1rem }
   .controls { grid-area: 2 / 1 / 3 / 3; margin: 0 }
+  .controls button { padding-inline: 0.5rem }
+  .controls .play { width: 5.25rem }
 }
 
 /* A phone's board is long, so the clock and its buttons stay in view. */
