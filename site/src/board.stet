@@ -2,7 +2,7 @@
 import ./clock { DayMinute }
 import ./log { Log }
 import ./meters { Meter }
-import ./network { Building }
+import ./network { Building, Distance }
 import ./trips { Arrival, Slug, Trip }
 import ./water { Journey }
 
@@ -22,6 +22,24 @@ pub fn Board.new(log: Log) -> Board {
       and line.meter.needs_van() == reads_short(log, line.building)
   }
 
+  claim every line in result.lines {
+    trips.fits_the_water(log, line.building.distance, line.arrival)
+  }
+
+  // A line never contradicts itself: a trip that's blamed for a reading is shown as here, and one
+  // that's here never goes with "As expected". Nor is a trip ever due at a time that has gone by.
+  claim every line in result.lines {
+    (if line.meter is :reporting(_, :cooled_by_trip) { line.arrival is some(:here(_)) })
+      and (if line.meter is :reporting(_, :as_expected) { line.arrival is not some(:here(_)) })
+      and (if line.arrival is some(:due(minute, _)) { minute > log.now() })
+  }
+
+  // The pipes hold cool water just where the water left in a trip.
+  claim every distance: Distance {
+    (any slug in result.slugs { slug.back < distance <= slug.front })
+      == (log.entries[water.departure(log, distance, log.now())].boiler != :steady)
+  }
+
   found = trips.find(log)
   lines = Building.all.map(building => line_for(log, building, found))
   slugs = found.filter_map(trip => trip.slug(log).between(0, network.far_end))
@@ -35,6 +53,7 @@ pub spec fn reads_short(log: Log, building: Building) -> Bool {
 }
 
 fn line_for(log: Log, building: Building, found: [Trip]) -> Line {
+  proved require trips.are_all_trips(log, found)
   claim result.building == building and result.meter.needs_van() == reads_short(log, building)
 
   Line {
@@ -46,6 +65,11 @@ fn line_for(log: Log, building: Building, found: [Trip]) -> Line {
 }
 
 pub fn Board.line(self, building: Building) -> Line { @lines[Int(building)] }
+
+// The table looks each row up by its building.
+pub proof fn each_building_finds_its_own_line(log: Log, building: Building) {
+  claim Board(log).line(building).building == building
+}
 
 fn hour_marks(log: Log) -> List<HourMark> {
   var marks = List<HourMark>()

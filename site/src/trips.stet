@@ -22,12 +22,28 @@ spec fn is_logged(log: Log, trip: Trip) -> Bool {
     and every minute in trip.start..end { log.entries[minute].boiler != :steady }
 }
 
+// These are the log's trips, in order, and no minute in which the boiler wasn't steady is left out.
+pub spec fn are_all_trips(log: Log, trips: [Trip]) -> Bool {
+  (every trip in trips { is_logged(log, trip) })
+    and (every later in 0..trips.size {
+      every earlier in 0..later { trips[earlier].start < trips[later].start }
+    })
+    and every minute in 0..=log.now() {
+      is_steady(log, minute)
+        or any trip in trips { trip.start <= minute < (trip.end else log.entries.size) }
+    }
+}
+
+spec fn is_steady(log: Log, minute: Int) -> Bool { log.entries[minute].boiler == :steady }
+
 // The trips so far, earliest first.
 pub fn find(log: Log) -> List<Trip> {
   claim every trip in result { is_logged(log, trip) }
   claim every minute in 0..=log.now() {
     if starts_trip(log, minute) { result.any(trip => trip.start == minute) }
   }
+
+  claim are_all_trips(log, result)
 
   var trips = List<Trip>()
   for minute in 0..=log.now() {
@@ -78,8 +94,47 @@ pub fn Trip.arrival(self, log: Log, distance: Distance) -> Arrival {
 
 // The trip that matters at this distance: the earliest that hasn't passed, or else the latest.
 pub fn next_arrival(log: Log, trips: [Trip], distance: Distance) -> Arrival? {
+  proved require are_all_trips(log, trips)
+  claim fits_the_water(log, distance, result)
+
   arrivals = trips.map(trip => trip.arrival(log, distance))
   arrivals.first_where(arrival => arrival is not :passed(_, _)) else arrivals.last()
+}
+
+// What a line has to say of trips, going only by the boiler's log and by when the line's water
+// left.
+pub spec fn fits_the_water(log: Log, distance: Distance, notice: Arrival?) -> Bool {
+  (left, now) = (water.departure(log, distance, log.now()), log.now())
+  match notice {
+    none => every minute in 0..=now { is_steady(log, minute) }
+
+    // It's the first trip behind this water, and the first forecast used only the flow of that
+    // time.
+    some(:due(due, first_due)) => any start in left + 1..=now {
+      not is_steady(log, start)
+        and (every minute in left..start { is_steady(log, minute) })
+        and due == water.arrival(log, start, distance)
+        and first_due == start + distance.ceil_div(log.entries[start].flow)
+    }
+
+    // This water left in a trip, which clears with the first steady water behind it, if there is
+    // any.
+    some(:here(none)) => every minute in left..=now { not is_steady(log, minute) }
+    some(:here(some(clears))) => any end in left + 1..=now {
+      is_steady(log, end)
+        and (every minute in left..end { not is_steady(log, minute) })
+        and clears == water.arrival(log, end, distance)
+    }
+
+    // It's the latest trip, and it was over by the time that this water left.
+    some(:passed(came, cleared)) => any end in 1..=left {
+      (every minute in end..=now { is_steady(log, minute) })
+        and cleared == water.arrival(log, end, distance)
+        and any start in 0..end {
+          is_logged(log, Trip { start, end }) and came == water.arrival(log, start, distance)
+        }
+    }
+  }
 }
 
 // The stretch of the pipes that a trip's water fills, as distances from the plant.
