@@ -1,9 +1,9 @@
 // What has happened so far, as the control room would have written it down at the time.
 import ./clock { DayMinute }
-import ./log { Log }
+import ./log { Call, Log }
 import ./meters { Meter }
 import ./network { Building }
-import ./trips
+import ./trips { Trip }
 import ./water
 
 pub type Happening =
@@ -17,14 +17,97 @@ pub type Happening =
 
 pub data Note { minute: Int, happening: Happening }
 
+// How a building stood in a minute, going by the log itself. Only the claims use this.
+type State = silent | cold | warm
+
+spec fn state(log: Log, building: Building, minute: DayMinute) -> State {
+  opaque
+  measured = log.entries[minute].readings.get(building) else return :silent
+  if measured < water.should_be(log, building.distance, minute) - 30 { :cold } else { :warm }
+}
+
+spec fn shows(meter: Meter, real: State) -> Bool {
+  meter.is_silent() == (real == :silent) and meter.needs_van() == (real == :cold)
+}
+
+// What there is to write about a building's meter in this minute.
+spec fn news(log: Log, building: Building, minute: Int) -> Happening? {
+  opaque
+  if minute <= clock.midnight or minute > log.now() { return none }
+  match (state(log, building, minute - 1), state(log, building, minute)) {
+    (:cold | :warm, :silent) => Happening.fell_silent(building)
+    (:silent | :warm, :cold) => Happening.ran_cold(building)
+    (:cold, :warm) => Happening.warmed(building)
+    (:silent, :warm) => Happening.reported_again(building)
+    else => none
+  }
+}
+
+spec fn is_true(log: Log, note: Note) -> Bool {
+  match note.happening {
+    :tripped => 0 <= note.minute <= log.now() and trips.starts_trip(log, note.minute)
+    :steadied(minutes) => 0 < minutes <= note.minute
+      and trips.is_logged(log, Trip { start: note.minute - minutes, end: note.minute })
+    :ran_cold(at) | :warmed(at) | :fell_silent(at) | :reported_again(at) =>
+      news(log, at, note.minute) == note.happening
+    :called(from, words, _) => 0 <= note.minute <= log.now()
+      and log.entries[note.minute].call == Call { from, words }
+  }
+}
+
+spec fn has_all_news(log: Log, building: Building, found: [Note]) -> Bool {
+  every minute in 0..=log.now() {
+    if news(log, building, minute) is some(happening) { found.has(Note { minute, happening }) }
+  }
+}
+
+spec fn has_all_trips(log: Log, found: [Note]) -> Bool {
+  every minute in 0..=log.now() {
+    if trips.starts_trip(log, minute) { found.has(Note { minute, happening: :tripped }) }
+  }
+}
+
+spec fn has_all_calls(log: Log, found: [Note]) -> Bool {
+  every minute in clock.midnight..=log.now() {
+    log.entries[minute].call is none
+      or any note in found { note.minute == minute and note.happening is :called(_, _, _) }
+  }
+}
+
 // The latest comes first.
 pub fn notes(log: Log) -> List<Note> {
+  claim every note in result { is_true(log, note) }
+  claim every building in Building.all { has_all_news(log, building, result) }
+  claim has_all_trips(log, result) and has_all_calls(log, result)
+  claim every i in 1..result.size { result[i - 1].minute >= result[i].minute }
+
   var found = trip_notes(log) + call_notes(log)
-  for building in Building.all { found += meter_notes(log, building) }
+  for done, building in Building.all {
+    invariant every note in found { is_true(log, note) }
+    invariant has_all_trips(log, found) and has_all_calls(log, found)
+    invariant every other in Building.all[..done] { has_all_news(log, other, found) }
+
+    found += meter_notes(log, building)
+  }
+
   found.sorted_by(note => note.minute).reversed()
 }
 
+// A building is never written down as faulty or as mended while its meter is silent.
+pub proof fn silence_is_never_judged(log: Log, building: Building, note: Note) {
+  require notes(log).has(note)
+  require note.happening == :ran_cold(building) or note.happening == :warmed(building)
+  claim log.entries[note.minute].readings.has(building)
+
+  prove is_true(log, note)
+  prove news(log, building, note.minute) == note.happening
+  prove state(log, building, note.minute) != :silent
+}
+
 fn trip_notes(log: Log) -> List<Note> {
+  claim has_all_trips(log, result)
+  claim every note in result { is_true(log, note) }
+
   var found = List<Note>()
   for trip in trips.find(log) {
     found.push(Note { minute: trip.start, happening: :tripped })
@@ -37,6 +120,9 @@ fn trip_notes(log: Log) -> List<Note> {
 }
 
 fn call_notes(log: Log) -> List<Note> {
+  claim has_all_calls(log, result)
+  claim every note in result { is_true(log, note) }
+
   var found = List<Note>()
   for minute in clock.midnight..=log.now() {
     call = log.entries[minute].call else continue
@@ -59,10 +145,23 @@ fn answer(log: Log, building: Building, minute: DayMinute) -> Text {
 }
 
 fn meter_notes(log: Log, building: Building) -> List<Note> {
+  claim every note in result { news(log, building, note.minute) == note.happening }
+  claim has_all_news(log, building, result)
+
   var found = List<Note>()
   var earlier = meters.meter(log, building, clock.midnight)
   for minute in clock.midnight + 1..=log.now() {
+    invariant shows(earlier, state(log, building, minute - 1))
+    invariant every note in found { news(log, building, note.minute) == note.happening }
+    invariant every before in 0..minute {
+      if news(log, building, before) is some(happening) {
+        found.has(Note { minute: before, happening })
+      }
+    }
+
     later = meters.meter(log, building, minute)
+    prove shows(later, state(log, building, minute))
+    prove change(building, earlier, later) == news(log, building, minute)
     if change(building, earlier, later) is some(happening) {
       found.push(Note { minute, happening })
     }

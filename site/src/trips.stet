@@ -14,7 +14,8 @@ pub type Arrival =
   | here(clears: Int?)
   | passed(came: Int, cleared: Int)
 
-spec fn is_logged(log: Log, trip: Trip) -> Bool {
+// Whether this is one whole trip of the log.
+pub spec fn is_logged(log: Log, trip: Trip) -> Bool {
   end = trip.end else log.entries.size
   0 <= trip.start < end <= log.entries.size
     and (trip.start == 0 or log.entries[trip.start - 1].boiler == :steady)
@@ -53,7 +54,7 @@ pub fn find(log: Log) -> List<Trip> {
   trips
 }
 
-fn starts_trip(log: Log, minute: Int) -> Bool {
+pub fn starts_trip(log: Log, minute: Int) -> Bool {
   log.entries[minute].boiler != :steady
     and (minute == 0 or log.entries[minute - 1].boiler == :steady)
 }

@@ -20,10 +20,22 @@ pub fn journey(log: Log, distance: Distance, arrived: DayMinute) -> Journey {
   claim result.arrived == arrived and result.left == departure(log, distance, arrived)
   claim result.left_at == log.entries[result.left].supply
   claim result.expected == cooled(result.left_at, result.minutes())
+  claim result.expected == should_be(log, distance, arrived)
 
   left = departure(log, distance, arrived)
   left_at = log.entries[left].supply
   Journey { left, left_at, arrived, expected: cooled(left_at, arrived - left) }
+}
+
+// The model's answer for that water, for claims to use. It keeps 2,400 / (2,400 + its minutes on
+// the way) of its warmth over the ground's five degrees.
+pub spec fn should_be(log: Log, distance: Distance, arrived: DayMinute) -> Int {
+  opaque
+
+  require arrived <= log.now()
+
+  left = departure(log, distance, arrived)
+  50 + (log.entries[left].supply - 50) * 2_400 / (2_400 + (arrived - left))
 }
 
 // The minute in which that water left the plant.
