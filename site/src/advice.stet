@@ -16,6 +16,11 @@ pub proof fn the_van_goes_by_fresh_readings(log: Log) {
 }
 
 pub fn headline(board: Board) -> Text {
+  claim result.starts_with("Send the van") == board.lines.any(line => line.meter.needs_van())
+  claim (result == "No building needs the van.") == every line in board.lines {
+    line.meter is :reporting(_, verdict) and verdict != :cold_by_itself
+  }
+
   stops = van_stops(board)
   if not stops.is_empty() { return "Send the van to {names(stops)}." }
 

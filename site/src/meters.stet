@@ -27,6 +27,12 @@ pub fn meter(log: Log, building: Building, minute: DayMinute) -> Meter {
 
   claim result.needs_van() == (sent is some(measured) and journey.expected - measured > 30)
 
+  // A fresh reading is called too warm just when it's over three degrees high, and is never called
+  // as expected if its water left in a trip.
+  claim (result is :reporting(_, :too_warm))
+    == (sent is some(measured) and measured - journey.expected > 30)
+  claim if result is :reporting(_, :as_expected) { log.entries[journey.left].boiler == :steady }
+
   // The boiler is never blamed for water that left while it was steady.
   claim if result is :reporting(_, :cooled_by_trip) { log.entries[journey.left].boiler != :steady }
 

@@ -57,6 +57,8 @@ claim every building: Building {
 pub fn route(building: Building) -> List<Building> {
   claim result.last() == building
   claim every stop in result { stop.distance <= building.distance }
+  claim upstream(result[0]) is none
+  claim every i in 1..result.size { upstream(result[i]) == result[i - 1] }
 
   before = upstream(building) else return [building]
   route(before) + [building]

@@ -27,6 +27,26 @@ pub fn latest(log: Log, building: Building) -> Trace? {
       and every stop in found.stops { found.journey.left < stop.minute <= found.reading.minute }
   }
 
+  // It's about the same reading as the building's line, and has the same verdict.
+  claim if result is some(found) {
+    found.building == building
+      and found.meter == meters.meter(log, building, log.now())
+      and found.boiler == log.entries[found.journey.left].boiler
+      and every minute in found.reading.minute + 1..=log.now() {
+        not log.entries[minute].readings.has(building)
+      }
+  }
+
+  // It stops at each building on the way, in the minute that this water got there.
+  claim if result is some(found) {
+    found.stops.map(stop => stop.building)
+        == network.route(building).filter(passed => passed != building)
+      and every stop in found.stops {
+        stop.minute == water.arrival(log, found.journey.left, stop.building.distance)
+          and stop.temperature == log.entries[stop.minute].readings.get(stop.building)
+      }
+  }
+
   meter = meters.meter(log, building, log.now())
   reading = try meter.latest()
   journey = water.journey(log, building.distance, reading.minute)
