@@ -10,7 +10,10 @@ import ./meters
 import ./replay
 import ./timeline_view { Timeline }
 import ./trace_view { TracePanel }
+import ./winter_day { WinterDay }
 import ./words { degrees }
+
+with replay.Day = WinterDay {}
 
 view Page() {
   <main on.keydown={keys.press(event)}>

@@ -1,5 +1,5 @@
 // Helpers for the page tests, which read the page as the operator would.
-import test_tabs { BrowserTab, css, open_tab }
+import test_tabs { BrowserTab, css, open_tab, wait }
 import ./clock
 import ./network { Building }
 
@@ -18,4 +18,36 @@ pub fn open_at(hour: Int, minute: Int) -> BrowserTab {
   tab = open_tab("/")
   scrub_to(tab, hour, minute)
   tab
+}
+
+// All of the page's words, what's marked out, and the shape of each drawing.
+pub fn appearance(tab: BrowserTab) -> List<Text> {
+  wait(250ms)  // The screen's text includes the address, which follows once the clock has settled.
+  var parts: List<Text> = [tab.screen()]
+  for mark in [".van", ".silent", ".cold", ".traced"] { parts.push(tab.texts(css(mark)).join(",")) }
+  parts += shapes(tab, ".timeline svg", "path", "d")
+  parts += shapes(tab, ".scrubber", "div", "style")
+  parts += shapes(tab, ".hour-labels", "span", "style")
+  parts += shapes(tab, ".trace-chart", "path", "d")
+  for axis in ["cx", "cy"] { parts += shapes(tab, ".crossing", "circle", axis) }
+  for building in Building.all {
+    parts += shapes(tab, "#line-{building.name} .track", "span", "style")
+    parts += shapes(tab, "#main-{building.name}", "path", "d")
+  }
+
+  parts
+}
+
+// An attribute of each child of a drawing that has this tag.
+fn shapes(tab: BrowserTab, drawing: Str, tag: Str, attribute: Str) -> List<Text> {
+  List.filled_by(tab.count(css("{drawing} > {tag}")), i => {
+    shape = "{drawing} > {tag}:nth-of-type({i + 1})"
+    value = tab.attribute(css(shape), attribute) else panic("{shape} has no {attribute}")
+    "{shape} {in_order(value)}"
+  })
+}
+
+// A style lists its properties in the order that they were last set, which makes no difference.
+fn in_order(style: Str) -> Text {
+  style.split(';').list().map(part => part.trim()).sorted().join(";")
 }

@@ -3,8 +3,8 @@
 import router
 import ./board { Board }
 import ./clock { DayMinute }
+import ./log { Entry, Log }
 import ./network { Building }
-import ./winter_day
 
 // The page opens with the morning's trip on its way, and the rush still to come.
 const opening_minute = clock.at(5, 30)
@@ -15,7 +15,13 @@ pub table Speed | minutes_a_second: Int {
   fast          | 20
 }
 
-live whole_day = winter_day.whole_log()
+// Where the day comes from. It's a port because markup can't call one, and so that a test can
+// replay another day.
+pub port Day {
+  entries() -> List<Entry>
+}
+
+var whole_day = Log(Day.entries())
 
 pub var now: DayMinute = minute_in_address()
 pub var is_playing = false

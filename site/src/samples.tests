@@ -1,6 +1,7 @@
 // Small logs for the tests, with round numbers that can be worked by hand.
 import ./clock
 import ./log { Entry, Flow, Log }
+import ./replay { Day }
 
 // A stretch of minutes in which the plant sends out water at 80 degrees.
 pub fn steady(minutes: Int, flow: Flow = 5_000) -> List<Entry> {
@@ -21,4 +22,11 @@ pub fn library_reads(temperature: Int) -> List<Entry> {
   var entry = Entry { flow: 5_000, supply: 800 }
   entry.readings[:library] = temperature
   [entry]
+}
+
+// Stands in for the invented day. Each page that a test opens gets the next of these.
+pub data Days { waiting: List<List<Entry>> }
+
+pub Days is Day {
+  fn entries(edit self) -> List<Entry> { @waiting.remove(0) }
 }

@@ -3,6 +3,7 @@
 import ./clock { DayMinute, at }
 import ./log { Boiler, Call, Entry, Log, Tenths }
 import ./network { Building }
+import ./replay { Day }
 import ./water
 
 // Liters a minute. Demand is low overnight, and peaks at breakfast and again at supper.
@@ -52,8 +53,14 @@ const calls = [
   (at(22, 15), Call { from: :beacon_flats, words: "The bath is running tepid." }),
 ]
 
+pub data WinterDay {}
+
+pub WinterDay is Day {
+  fn entries(self) -> List<Entry> { whole_log().entries }
+}
+
 // The plant's side of the day comes first, since the meters read what it sent out.
-pub fn whole_log() -> Log {
+fn whole_log() -> Log {
   plant = Log(List.filled_by(clock.last_minute + 1, minute => plant_entry(minute)))
   var entries = plant.entries
   for minute in clock.midnight..=clock.last_minute {

@@ -1,4 +1,7 @@
+import test_tabs { open_tab }
 import ./meters
+import ./reading_back { appearance }
+import ./samples { Days }
 
 expect [0, 10, 15, 20, 99].map(minute => along([(10, 100), (20, 50)], minute))
   == [100, 100, 75, 50, 50]
@@ -23,5 +26,56 @@ test "all day long, the van is called for the two real faults and for nothing el
         expect needs_van
       }
     }
+  }
+}
+
+// The same day up to this minute, after which everything in it is different.
+fn with_another_future(day: Log, now: DayMinute) -> List<Entry> {
+  var entries = copy day.entries
+  for edit entry in entries[now + 1..] {
+    entry.flow += 3_000
+    entry.supply -= 150
+    entry.outdoors += 100
+    entry.boiler = if entry.boiler == :steady { :tripped } else { :steady }
+    entry.call = Call { from: :library, words: "This hasn’t happened yet." }
+    for building in Building.all {
+      if entry.readings.swap_remove(building) is none { entry.readings[building] = 300 }
+    }
+  }
+
+  entries
+}
+
+// Minutes at which a look ahead would be tempting, each with a building to trace.
+const forks = [
+  (at(4, 44), Building.town_baths),    // The boiler is about to trip.
+  (at(5, 10), Building.almshouses),    // Nobody knows when the trip or the silence will end.
+  (at(6, 30), Building.hill_school),   // The flow is rising, with the trip still due further out.
+  (at(15, 34), Building.ferry_hotel),  // A silent meter is about to come back cold.
+]
+
+fn forked_days() -> Days {
+  day = whole_log()
+  Days { waiting: forks.flat_map(((now, _)) => [day.entries, with_another_future(day, now)]) }
+}
+
+test "the page is the same whatever comes later, even once that has been seen"
+    with test_tabs, Day = forked_days() {
+  set_time_limit(120s)
+  for (now, traced) in forks {
+    address = "/?at={clock.text(now)}"
+    (real, other) = (open_tab(address), open_tab(address))
+    expect appearance(other) == appearance(real)
+
+    for tab in [real, other] { tab.press("right") }
+    expect appearance(other) != appearance(real)
+
+    for tab in [real, other] {
+      tab.press("left")
+      tab.click("Trace {traced.title}")
+    }
+
+    expect appearance(other) == appearance(real)
+    for tab in [real, other] { tab.close() }
   }
 }
