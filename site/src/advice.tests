@@ -1,7 +1,7 @@
 import test_tabs { css }
 import ./network { Building }
 import ./reading_back { open_at, scrub_to }
-import ./samples { from_midnight, steady }
+import ./samples { from_midnight, steady, tripped }
 
 test "every building that needs the van is named, nearest first" {
   var entries = steady(1)
@@ -9,6 +9,17 @@ test "every building that needs the van is named, nearest first" {
   board = Board(from_midnight(entries))
   expect headline(board) == "Send the van to Library, Infirmary and Fell View."
   expect details(board).has("There’s been no reading from Ropewalk today.")
+}
+
+test "a trip is in the news from its first minute until it has cleared the far end" {
+  day = from_midnight(tripped(5) + steady(150))
+
+  // It takes 9 minutes to reach the Town Baths, and 144 to reach Fell View.
+  expect [0, 148, 149].map(minute => details(Board(day.until(clock.at(0, minute))))[0]) == [
+    "Cool water from a boiler trip is due at Town Baths in 9 min.",
+    "Cool water from a boiler trip is at Fell View.",
+    "There’s no boiler trip in the pipes.",
+  ]
 }
 
 test "the page sums up the board, and gives no all-clear while a meter is silent" with test_tabs {

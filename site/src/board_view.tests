@@ -71,3 +71,10 @@ test "a meter that falls silent in a fault isn't judged until it's back" {
   expect seen
     == [("Send the van", 1), ("Silent 1 min", 0), ("Silent 45 min", 0), ("Send the van", 1)]
 }
+
+test "a trip that's here is given no end until the boiler is steady again" {
+  tab = open_at(5, 12)
+  expect tab.texts(css("#line-town_baths .trip")) == ["Here"]
+  scrub_to(tab, 5, 13)
+  expect tab.has_text(css("#line-town_baths .trip"), "Here until about")
+}

@@ -30,3 +30,9 @@ pub data Days { waiting: List<List<Entry>> }
 pub Days is Day {
   fn entries(edit self) -> List<Entry> { @waiting.remove(0) }
 }
+
+// A day that starts with these entries, and is then steady and silent.
+pub fn day_starting(entries: List<Entry>) -> Days {
+  rest = steady(clock.last_minute + 1 - clock.midnight - entries.size)
+  Days { waiting: [from_midnight(entries + rest).entries] }
+}

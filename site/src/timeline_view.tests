@@ -7,7 +7,10 @@ test "the plant's figures follow the clock" {
   tab = open_at(5, 0)
   expect tab.texts(css(".timeline dt, .timeline dd"))
     == ["Boiler tripped", "55.6°", "Flow", "180 m³/h"]
+  scrub_to(tab, 5, 10)
+  expect tab.texts(css(".timeline .cold dt")) == ["Boiler recovering"]
   scrub_to(tab, 7, 0)
+  expect tab.count(css(".timeline .cold")) == 0
   expect tab.texts(css(".timeline dt, .timeline dd"))
     == ["Leaving the plant", "86.3°", "Flow", "414 m³/h"]
   expect tab.has_text(css("hgroup"), "It’s −9.0°C outdoors.")

@@ -75,3 +75,12 @@ test "a reading that's as expected needs no van" {
   tab.click("Trace Library")
   expect tab.texts(css(".story strong")) == ["The reading agrees. No van is needed."]
 }
+
+test "the story says how the boiler stood when the water left" {
+  tab = open_at(5, 35)
+  tab.click("Trace Library")
+  expect tab.has_text(css(".story"), ", with the boiler recovering, at ")
+  scrub_to(tab, 7, 0)
+  tab.click("Trace Hill School")
+  expect tab.has_text(css(".story"), "This water left the plant at 05:39, at 86.3°.")
+}
