@@ -23,6 +23,29 @@ test "pressing Play over and over doesn't make it run faster" {
   expect time(tab) == "05:40"
 }
 
+test "a hidden tab holds its place, and doesn't leap ahead when it's shown again" {
+  tab = open_tab("/")
+  tab.click("Play")
+  wait(1100ms)
+  tab.hide()
+  wait(1m)
+  expect time(tab) == "05:35"
+  tab.show()
+  wait(1s)
+
+  // The whole gap counts as a quarter of a second, so 2.35 seconds have been played.
+  expect time(tab) == "05:41"
+}
+
+test "it keeps its speed on a slow screen or a fast one" {
+  tab = open_tab("/")
+  tab.set_frame_rate(each(4, 120))
+  tab.type("Speed", "1 min/s")
+  tab.click("Play")
+  wait(5600ms)
+  expect time(tab) == "05:35"
+}
+
 test "scrubbing or stepping while it plays holds the chosen minute" {
   tab = open_tab("/")
   tab.click("Play")
