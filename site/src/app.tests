@@ -1,27 +1,8 @@
 // Tests of the rules that the whole page has to keep.
 import test_tabs { BrowserTab, css, open_tab, wait }
-import ./reading_back { open_at, scrub_to, time }
+import ./reading_back { appearance, open_at, scrub_to, time }
 
 with test_tabs
-
-// All of the page's words, and the shape of each kind of drawing.
-fn appearance(tab: BrowserTab) -> List<Text?> {
-  wait(250ms)  // The screen's text includes the address, which follows once the clock has settled.
-  [
-    tab.screen(),
-    tab.texts(css(".van, .silent")).join(","),
-    tab.attribute(css(".timeline .supply"), "d"),
-    tab.attribute(css(".timeline .flow-area"), "d"),
-    tab.attribute(css(".playhead"), "style"),
-    tab.attribute(css("#line-fell_view .slug"), "style").map(style => in_order(style)),
-    tab.attribute(css("#main-heron_court .slug"), "d"),
-  ]
-}
-
-// A style lists its properties in the order that they were last set, which makes no difference.
-fn in_order(style: Str) -> Text {
-  style.split(';').list().map(part => part.trim()).sorted().join(";")
-}
 
 fn play_for(tab: BrowserTab, length: Duration) {
   tab.click("Play")
@@ -29,10 +10,11 @@ fn play_for(tab: BrowserTab, length: Duration) {
   tab.click("Pause")
 }
 
-type Way = played | raced | scrubbed_back | stepped | from_a_trace
+type Way = played | raced | scrubbed_back | stepped | from_a_trace | by_the_back_button
 
-fn reach_half_past_six(way: Way) -> BrowserTab {
-  tab = open_at(6, 10)
+// Each way starts twenty minutes earlier.
+fn reach(hour: Int, minute: Int, way: Way) -> BrowserTab {
+  tab = open_at(hour, minute - 20)
   match way {
     :played => play_for(tab, 4100ms)
     :raced => {
@@ -42,7 +24,7 @@ fn reach_half_past_six(way: Way) -> BrowserTab {
     }
     :scrubbed_back => {
       scrub_to(tab, 23, 59)
-      scrub_to(tab, 6, 30)
+      scrub_to(tab, hour, minute)
     }
     :stepped => {
       tab.press("shift+right")
@@ -51,8 +33,13 @@ fn reach_half_past_six(way: Way) -> BrowserTab {
     :from_a_trace => {
       scrub_to(tab, 15, 0)
       tab.click("Trace Ferry Hotel")
-      scrub_to(tab, 6, 30)
+      scrub_to(tab, hour, minute)
       tab.click("Close the trace")
+    }
+    :by_the_back_button => {
+      scrub_to(tab, hour, minute)
+      tab.click(css(".diary b", text: "05:08"))
+      tab.back()
     }
   }
 
@@ -61,14 +48,32 @@ fn reach_half_past_six(way: Way) -> BrowserTab {
 
 test "a moment looks the same however it's reached, and so does a trace of it" {
   set_time_limit(120s)
-  linked = open_tab("/?at=06:30")
-  tab = reach_half_past_six(Way.all[each(0..Way.all.size)])
-  expect appearance(linked).all(part => part is not none)
-  expect time(tab) == "06:30" and appearance(tab) == appearance(linked)
+
+  // Just before these, a trip is crossing the town, a cold meter falls silent, and the second trip
+  // starts and ends.
+  (hour, minute) = each((6, 30), (14, 55), (20, 38))
+  shown = clock.text(clock.at(hour, minute))
+  linked = open_tab("/?at={shown}")
+  tab = reach(hour, minute, Way.all[each(0..Way.all.size)])
+  expect time(tab) == shown and appearance(tab) == appearance(linked)
   for either in [tab, linked] { either.click("Trace Hill School") }
   expect appearance(tab) == appearance(linked)
-  curve = css(".trace-chart .measured")
-  expect tab.attribute(curve, "d") == linked.attribute(curve, "d")
+}
+
+// Otherwise two pages could pass for the same because a drawing had been renamed.
+test "an appearance takes in each kind of drawing" {
+  parts = appearance(open_tab("/?at=06:30&trace=hill_school"))
+  for drawing in [
+    ".timeline",
+    ".scrubber",
+    ".hour-labels",
+    ".trace-chart",
+    ".crossing",
+    "#line-fell_view",
+    "#main-heron_court > path:nth-of-type(2)",
+  ] {
+    expect parts.any(part => part.starts_with(drawing))
+  }
 }
 
 test "clicking about at random breaks nothing" {
