@@ -39,3 +39,9 @@ test "going back to a call traces it, and forgets what came after" {
   scrub_to(tab, 4, 44)
   expect tab.count(css(".diary li")) == 0 and tab.has_text(css(".diary"), "quiet night")
 }
+
+test "going back to a trip traces no building" {
+  tab = open_at(9, 0)
+  tab.click(css(".diary b", text: "04:45"))
+  expect time(tab) == "04:45" and tab.count(css(".trace")) == 0
+}

@@ -30,3 +30,15 @@ test "the help pauses the replay, and Escape closes only the help" {
   tab.press("escape")
   expect tab.count(css("dialog")) == 0 and tab.count(css(".trace")) == 1
 }
+
+test "Shift with the left arrow goes back an hour, and ? opens the help" {
+  tab = open_tab("/")
+  for key in ["shift+left", "?"] { tab.press(key) }
+  expect time(tab) == "04:30" and tab.count(css("dialog")) == 1
+}
+
+test "the trace can be moved to the last line, and no further" {
+  tab = open_tab("/?trace=observatory")
+  for _ in 0..each(1, 2) { tab.press("j") }
+  expect tab.has_text(css(".trace h2"), "Fell View read")
+}

@@ -26,6 +26,11 @@ test "the chart stops at the present minute, even in the middle of a trip" {
   expect tab.attribute(css(".playhead"), "style") == "left: 20.85%;"
 }
 
+test "a trip's band ends where the boiler was steady again" {
+  // That was at 05:13, which is 313 minutes across.
+  expect open_at(7, 0).attribute(css(".trip-band"), "d") == "M19.81 0V100H21.75V0Z"
+}
+
 test "dragging along the chart takes the clock to the hour under the pointer" {
   set_time_limit(120s)
   tab = open_tab("/")

@@ -22,6 +22,14 @@ test "a silent meter's curve ends at its last reading" {
   tab = open_at(7, 0)
   tab.click("Trace Almshouses")
   expect drawn(tab, ".measured", "d").ends_with("L233.17 103")
+  expect ["x2", "y2"].map(name => drawn(tab, ".crossing line", name)) == ["233.17", "103"]
+}
+
+test "each hour is labeled where it falls" {
+  tab = open_at(7, 0)
+  tab.click("Trace Library")
+  expect tab.texts(css(".tick")) == ["02:00", "03:00", "04:00", "05:00", "06:00", "07:00"]
+  expect tab.attribute(css(".tick", text: "05:00"), "x") == "225"
 }
 
 test "a click in the middle of the chart traces the reading from two and a half hours before" {

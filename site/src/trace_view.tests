@@ -51,6 +51,18 @@ test "a departure from the evening before says so, and can't be gone to" {
   expect tab.is_disabled(css(".stops li:first-child button"))
 }
 
+test "a departure on the stroke of midnight is today's" {
+  tab = open_at(0, 15)
+  tab.click("Trace Town Baths")
+  tab.click(css(".stops li:first-child button"))
+  expect time(tab) == "00:00"
+}
+
+test "only the traced building is marked as traced, on the board and on the map" {
+  tab = open_tab("/?trace=library")
+  expect tab.texts(css(".board [aria-expanded=true], .station.traced")) == ["Library", "Library"]
+}
+
 test "tracing pauses the replay, and the trace follows the clock once it plays again" {
   tab = open_tab("/")
   tab.click("Play")
