@@ -21,6 +21,9 @@ pub data Trace {
 // Traces a building's latest reading, however old. It's none if the meter has sent nothing today.
 pub fn latest(log: Log, building: Building) -> Trace? {
   claim (result is none) == (meters.meter(log, building, log.now()).latest() is none)
+  claim (result is none)
+    == every minute in clock.midnight..=log.now() { not log.entries[minute].readings.has(building) }
+
   claim if result is some(found) {
     log.entries[found.reading.minute].readings.get(building) == found.reading.temperature
       and found.journey == water.journey(log, building.distance, found.reading.minute)
