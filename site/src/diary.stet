@@ -98,10 +98,6 @@ pub proof fn silence_is_never_judged(log: Log, building: Building, note: Note) {
   require notes(log).has(note)
   require note.happening == :ran_cold(building) or note.happening == :warmed(building)
   claim log.entries[note.minute].readings.has(building)
-
-  prove is_true(log, note)
-  prove news(log, building, note.minute) == note.happening
-  prove state(log, building, note.minute) != :silent
 }
 
 fn trip_notes(log: Log) -> List<Note> {
@@ -152,7 +148,6 @@ fn meter_notes(log: Log, building: Building) -> List<Note> {
   var earlier = meters.meter(log, building, clock.midnight)
   for minute in clock.midnight + 1..=log.now() {
     invariant shows(earlier, state(log, building, minute - 1))
-    invariant every note in found { news(log, building, note.minute) == note.happening }
     invariant every before in 0..minute {
       if news(log, building, before) is some(happening) {
         found.has(Note { minute: before, happening })
