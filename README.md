@@ -4,10 +4,12 @@ An invented winter day on a district heating network, replayed as an arrivals bo
 
 It's a web page with no server, written in Stet. Stet's pages are experimental, and this one has only been tried in Chromium.
 
-    stet run --watch    # serves the page, with Node 22.15 or later
-    stet test           # runs the tests, a few of which need Chromium
-    stet prove          # proves the claims
-    stet release        # writes the site to site/dist
+    stet run --watch       # serves the page, with Node 22.15 or later
+    stet test              # runs the tests, a few of which need Chromium
+    stet test --scripts    # also checks the built site, with Node and Chromium
+    slow/every_minute.sh   # compares every minute of the day, in about two minutes
+    stet prove             # proves the claims
+    stet release           # writes the site to site/dist
 
 ## Using it
 
@@ -27,25 +29,55 @@ It's a web page with no server, written in Stet. Stet's pages are experimental, 
 
 ## The rules, and how they're kept
 
-The proofs are about the functions that work out the board, for any day's log, and for calls that return. All that's drawn or put into words from their answers is only tested.
+The proofs are about the functions that work out the board, a trace and the list of events, for any day's log, and for calls that return. Passing them the right log, and all that's drawn or put into words from their answers, is only tested, apart from what's said of the headline below.
 
-| Rule | Proved | Only tested |
-|-|-|-|
-| A moment looks identical however it's reached. | The log for a minute is the same whether or not it was cut from a later one. | The page shows the same after playing, racing, stepping, scrubbing back or opening a link. |
-| Predictions use only what has been played. | Two days that agree up to a minute give identical logs for it, so nothing worked out from one can depend on what comes later. | The views are given only that log. The whole day is private to replay.stet. |
-| A silent meter shows its last reading's age, and is never judged. | A meter has a verdict just when it sent a reading in that minute. Otherwise it has the day's latest reading, if any. Falling silent is never noted as a fault or a recovery. | The age that's shown, and the wording. |
-| A building that's cold by itself stands out. | The van's list has every building whose fresh reading is over 3.0° short, and no other. It's never sent for a reading as warm as the water was on leaving, given a plant at 5° or more. A trip is never blamed for water that left while the boiler was steady. | How much the water cools. It's only proved to end between the ground's temperature and the plant's. |
-| A reading traces back to its departure. | The departure is the last minute whose water has been pumped that far. A trace uses a reading that the meter really sent, and its stops fall between departure and arrival. | The route, and the time and temperature at each stop. |
-| A trip travels down the board, and draws nearer as the flow rises. | Every trip in the log is found. It's due, here or passed in agreement with when the line's water left. It never reaches a far building before a nearer one. A forecast draws nearer only when the flow rises, slips only when it falls, and is exact while it holds. | That this morning's forecasts do draw nearer, the struck-out first forecast, and which of two trips a line shows. |
+**A moment looks identical however it's reached.**
 
-Departures are also tested against a pipe that's filled a thousand liters at a time. The van's calls are tested against the day's real faults, for every building and minute.
+- Proved: the log for a minute is the same whether or not it was cut from a later one.
+- Refused by the compiler: any use of random numbers, today's date and time, storage or HTTP by the page's own code.
+- Only tested: the whole document, apart from the Play button, is the same after playing or scrubbing at every fifth minute, and after opening a link at every hour. slow/every_minute.sh plays and scrubs to all 1,440. Stepping, changing speed, closing a trace and the Back button are compared at three times of day.
+
+**Predictions use only what has been played.**
+
+- Proved: two days that agree up to a minute give identical logs for it, so nothing worked out from one can depend on what comes later.
+- Refused by the compiler: reading the invented day from any module but replay.stet.
+- Only tested: that replay.stet gives out just the part that has been played. At four minutes, the page is compared with one whose day goes on differently.
+
+**A silent meter shows its last reading's age, and is never judged.**
+
+- Proved: a meter has a verdict just when it sent a reading in that minute. Otherwise it has the day's latest reading, if any. The list of events never has a fault or a recovery in a minute when that meter was silent. The headline is "No building needs the van." just when every meter is reporting and none is short.
+- Only tested: the age that's shown, and the other wording. Each state of a meter is read back from its line, the map, the summary, its trace and a caller's answer, on a day that's made to reach them all.
+
+**A building that's cold by itself stands out.**
+
+- Proved: the van's list has every building whose fresh reading is over 3.0° short, and no other, and the headline begins "Send the van" just when there is one. What a reading should be follows the model's formula for cooling. The van is never sent for a reading as warm as the water was on leaving, given a plant at 5° or more. A trip is never blamed for water that left while the boiler was steady.
+- Only tested: the names in the headline, and how it looks. In screenshots at a phone's width and a desk's, light and dark, that building's line and dot are the only blue ones, and every line's words have contrast. The van's calls are also compared with the day's real faults, for every building and minute.
+
+**A reading traces back to its departure.**
+
+- Proved: the departure is the last minute whose water has been pumped that far. A building has a trace just when its meter has sent a reading today. The trace is of the latest one, and has the same verdict as the line. It stops at each building upstream, in order, in the minute that the water got there, with what that meter read then.
+- Only tested: the trace's story and chart. Departures are also compared with a pipe that's filled a thousand liters at a time.
+
+**A trip travels down the board, and draws nearer as the flow rises.**
+
+- Proved: a line has a trip here just when its own water left in one. Otherwise the next trip behind that water is due, or else the latest has passed, or else there has been none. Its times are that trip's at that building, and the first forecast uses the flow of the minute when the boiler tripped. The board has cool water in its pipes just where the water left in a trip. A trip never reaches a far building before a nearer one. A forecast draws nearer only when the flow rises, slips only when it falls, and is exact while it holds.
+- Only tested: that this morning's forecasts do draw nearer, where the cool water is drawn, and the hours' marks.
+
+**The list of events is true.**
+
+- Proved: each event happened in its minute, and the latest comes first. The list has every start of a trip, every call today, and every change after 00:00 in whether a meter is silent or short.
+- Only tested: the answers to callers, that a trip's end isn't left out, and that nothing is listed twice.
+
+**The replay keeps its pace.** This is only tested: it plays at the chosen speed at 4 or 120 frames a second, and a hidden tab doesn't leap ahead.
+
+Where the compiler hasn't proved them, indexes, overflow, `require` lines and the limits on a flow or a minute are checked at run time.
 
 ## The code
 
-It's all in site/src, with the styles in site/.
+It's all in site/src, with the styles in site/. The scripts in test/ drive Chromium themselves, since a page test can't read a color or the whole document.
 
 - **The rules** have no vars or views: `clock`, `network`, `log`, `water`, `meters`, `trips`, `board`, `advice`, `tracing` and `diary`, with `words` and `chart` to help show them.
-- **The day** is made up in `winter_day`.
+- **The day** is made up in `winter_day`. It reaches the replay through the port `Day`, so a test can put another in its place.
 - **The state** is in `replay`: the minute, the speed, whether it's playing and what's traced.
 - **The views** are `app`, `keys` and the files that end in `_view`.
 
