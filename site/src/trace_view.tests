@@ -96,3 +96,10 @@ test "the story says how the boiler stood when the water left" {
   tab.click("Trace Hill School")
   expect tab.has_text(css(".story"), "This water left the plant at 05:39, at 86.3°.")
 }
+
+test "a calling point has no reading if the water went by between two of them" {
+  // Beacon Flats read the water of 04:43 at 06:46, and the trip's water of 04:46 a minute later.
+  stops = open_tab("/?at=07:07&trace=observatory").texts(css(".stops li"))
+  expect stops[0] == "04:44 Left the plant 85.9°"
+  expect stops[6..] == ["06:47 Beacon Flats between readings", "07:07 Observatory 82.0°"]
+}
