@@ -50,6 +50,15 @@ pub fn latest(log: Log, building: Building) -> Trace? {
       }
   }
 
+  // Any reading that's shown on the way traces back to this same departure.
+  claim if result is some(found) {
+    every stop in found.stops {
+      if stop.temperature is not none and stop.minute >= clock.midnight {
+        water.departure(log, stop.building.distance, stop.minute) == found.journey.left
+      }
+    }
+  }
+
   meter = meters.meter(log, building, log.now())
   reading = try meter.latest()
   journey = water.journey(log, building.distance, reading.minute)
