@@ -55,7 +55,7 @@ The proofs are about the functions that work out the board, a trace and the list
 
 **A reading traces back to its departure.**
 
-- Proved: the departure is the last minute whose water has been pumped that far. A building has a trace just when its meter has sent a reading today. The trace is of the latest one, and has the same verdict as the line. It stops at each building upstream, in order, in the minute that the water got there, with what that meter read then.
+- Proved: the departure is the last minute whose water has been pumped that far. A building has a trace just when its meter has sent a reading today. The trace is of the latest one, and has the same verdict as the line. It stops at each building upstream, in order, in the minute that the water got there, with what that meter read of it. Where the water went by between two readings, the stop has neither.
 - Only tested: the trace's story and chart. Departures are also compared with a pipe that's filled a thousand liters at a time.
 
 **A trip travels down the board, and draws nearer as the flow rises.**

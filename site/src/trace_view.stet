@@ -1,11 +1,11 @@
 // The panel that follows one reading back to its departure.
 import icons { Icon }
 import ./clock
-import ./log { Log, Tenths }
+import ./log { Log }
 import ./network { Building }
 import ./replay
 import ./trace_chart_view { TraceChart }
-import ./tracing { Trace }
+import ./tracing { Sample, Trace }
 import ./words { degrees }
 
 pub view TracePanel(log: Log, building: Building, on.close) {
@@ -41,20 +41,24 @@ pub view TracePanel(log: Log, building: Building, on.close) {
 
 view CallingPoints(shown: Trace) {
   <ol class="stops" aria-label="Where this water has been">
-    <CallingPoint minute={shown.journey.left} building={none} temperature={shown.journey.left_at}/>
+    <CallingPoint
+      minute={shown.journey.left}
+      building={none}
+      sample={:measured(shown.journey.left_at)}
+    />
     for stop in shown.stops {
-      <CallingPoint minute={stop.minute} building={stop.building} temperature={stop.temperature}/>
+      <CallingPoint minute={stop.minute} building={stop.building} sample={stop.sample}/>
     }
     <CallingPoint
       minute={shown.reading.minute}
       building={shown.building}
-      temperature={shown.reading.temperature}
+      sample={:measured(shown.reading.temperature)}
     />
   </ol>
 }
 
 // With no building, it's the plant. The replay can't go back to the evening before.
-view CallingPoint(minute: Int, building: Building?, temperature: Tenths?) {
+view CallingPoint(minute: Int, building: Building?, sample: Sample) {
   is_yesterday = minute < clock.midnight
 
   <li>
@@ -64,10 +68,10 @@ view CallingPoint(minute: Int, building: Building?, temperature: Tenths?) {
         "{building?.title else "Left the plant"} "
         if is_yesterday { <small>"yesterday "</small> }
       </span>
-      if temperature is some(tenths) {
-        <span>{degrees(tenths)}</span>
-      } else {
-        <small>"no reading"</small>
+      match sample {
+        :measured(temperature) => <span>{degrees(temperature)}</span>
+        :between_readings => <small>"between readings"</small>
+        :no_reading => <small>"no reading"</small>
       }
     </button>
   </li>

@@ -16,13 +16,16 @@ test "the complaint at seven is traced to what left the plant at five" {
   expect time(tab) == "05:00" and tab.is_visible("Boiler tripped") and tab.count(css(".trace")) == 0
 }
 
-test "a calling point has the reading that the board showed in that minute" {
-  tab = open_at(6, 25)
-  reading = tab.texts(css("#line-infirmary .measured"))[0]
+test "a calling point has the reading that the board showed then, if it's of the same water" {
+  (shown, building, left) =
+    each(("05:59", Building.market_hall, "05:00"), ("06:25", Building.infirmary, "05:01"))
+  tab = open_tab("/?at={shown}")
+  expect tab.texts(css("#line-{building.name} .left b"))[0] == left
+  reading = tab.texts(css("#line-{building.name} .measured"))[0]
   scrub_to(tab, 7, 0)
   tab.click("Trace Heron Court")
-  tab.click("06:25 Infirmary {reading}")
-  expect tab.texts(css(".trace h2")) == ["Infirmary read {reading} at 06:25"]
+  tab.click("{shown} {building.title} {if left == "05:00" { reading } else { "between readings" }}")
+  expect tab.texts(css(".trace h2")) == ["{building.title} read {reading} at {shown}"]
 }
 
 test "a building's own fault is traced to water that left warm" {

@@ -6,8 +6,12 @@ import ./network { Building }
 import ./water { Journey }
 import ./words { degrees }
 
-// A building on the way, and what its meter read in the minute that the water got there.
-pub data Stop { key building: Building, minute: Int, temperature: Tenths? }
+// What a meter made of the traced water. It reads only once a minute, so water that left at a low
+// flow can go by unread at a higher one.
+pub type Sample = measured(Tenths) | between_readings | no_reading
+
+// A building on the way, and the minute by which the water had got there.
+pub data Stop { key building: Building, minute: Int, sample: Sample }
 
 pub data Trace {
   building: Building,
@@ -46,14 +50,14 @@ pub fn latest(log: Log, building: Building) -> Trace? {
         == network.route(building).filter(passed => passed != building)
       and every stop in found.stops {
         stop.minute == water.arrival(log, found.journey.left, stop.building.distance)
-          and stop.temperature == log.entries[stop.minute].readings.get(stop.building)
+          and fits_the_meter(log, found.journey.left, stop)
       }
   }
 
   // Any reading that's shown on the way traces back to this same departure.
   claim if result is some(found) {
     every stop in found.stops {
-      if stop.temperature is not none and stop.minute >= clock.midnight {
+      if stop.sample is :measured(_) and stop.minute >= clock.midnight {
         water.departure(log, stop.building.distance, stop.minute) == found.journey.left
       }
     }
@@ -66,14 +70,27 @@ pub fn latest(log: Log, building: Building) -> Trace? {
   for passed in network.route(building) {
     if passed == building { continue }
     minute = water.arrival(log, journey.left, passed.distance)
-    stops.push(Stop {
-      building: passed,
-      minute,
-      temperature: log.entries[minute].readings.get(passed),
-    })
+    stops.push(Stop { building: passed, minute, sample: sample(log, journey.left, passed, minute) })
   }
 
   Trace { building, meter, reading, journey, boiler: log.entries[journey.left].boiler, stops }
+}
+
+// A stop has its meter's reading from that minute, unless later water had got there by then.
+spec fn fits_the_meter(log: Log, left: Int, stop: Stop) -> Bool {
+  sent = log.entries[stop.minute].readings.get(stop.building)
+  match stop.sample {
+    :measured(temperature) => sent == temperature
+    :between_readings => sent is not none
+      and log.pumped[stop.minute] - log.pumped[left + 1] >= stop.building.distance
+    :no_reading => sent is none
+  }
+}
+
+fn sample(log: Log, left: Int, building: Building, minute: Int) -> Sample {
+  temperature = log.entries[minute].readings.get(building) else return :no_reading
+  gone_by = water.arrival(log, left + 1, building.distance)
+  if minute < gone_by { :measured(temperature) } else { :between_readings }
 }
 
 // Where the water came from, as the operator might tell a caller.
