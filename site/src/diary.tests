@@ -12,3 +12,9 @@ test "each change between warm, cold and silent is noted once, in the minute tha
     "00:01 Library read colder than it should.",
   ]
 }
+
+test "a meter that's already cold or silent at midnight is noted then" {
+  listed = notes(from_midnight(library_reads(700) + library_reads(700)))
+  expect listed.has(Note { minute: clock.midnight, happening: :ran_cold(:library) })
+  expect listed.has(Note { minute: clock.midnight, happening: :fell_silent(:ropewalk) })
+}
