@@ -17,11 +17,13 @@ pub type Happening =
 
 pub data Note { minute: Int, happening: Happening }
 
-// How a building stood in a minute, going by the log itself. Only the claims use this.
+// How a building stood in a minute, going by the log itself. Only the claims use this. The day
+// starts with a clean sheet, so whatever is wrong at midnight is news.
 type State = silent | cold | warm
 
-spec fn state(log: Log, building: Building, minute: DayMinute) -> State {
+spec fn state(log: Log, building: Building, minute: Int) -> State {
   opaque
+  if minute < clock.midnight { return :warm }
   measured = log.entries[minute].readings.get(building) else return :silent
   if measured < water.should_be(log, building.distance, minute) - 30 { :cold } else { :warm }
 }
@@ -33,7 +35,7 @@ spec fn shows(meter: Meter, real: State) -> Bool {
 // What there is to write about a building's meter in this minute.
 spec fn news(log: Log, building: Building, minute: Int) -> Happening? {
   opaque
-  if minute <= clock.midnight or minute > log.now() { return none }
+  if minute < clock.midnight or minute > log.now() { return none }
   match (state(log, building, minute - 1), state(log, building, minute)) {
     (:cold | :warm, :silent) => Happening.fell_silent(building)
     (:silent | :warm, :cold) => Happening.ran_cold(building)
@@ -98,6 +100,17 @@ pub proof fn silence_is_never_judged(log: Log, building: Building, note: Note) {
   require notes(log).has(note)
   require note.happening == :ran_cold(building) or note.happening == :warmed(building)
   claim log.entries[note.minute].readings.has(building)
+}
+
+// The list never keeps quiet about a building that's short or silent.
+pub proof fn trouble_is_always_listed(log: Log, building: Building, minute: DayMinute) {
+  require minute <= log.now() and state(log, building, minute) != :warm
+  claim any note in notes(log) {
+    note.minute <= minute
+      and (note.happening == :ran_cold(building) or note.happening == :fell_silent(building))
+  }
+
+  if news(log, building, minute) is none { trouble_is_always_listed(log, building, minute - 1) }
 }
 
 fn trip_notes(log: Log) -> List<Note> {

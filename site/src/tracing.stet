@@ -81,8 +81,8 @@ spec fn fits_the_meter(log: Log, left: Int, stop: Stop) -> Bool {
   sent = log.entries[stop.minute].readings.get(stop.building)
   match stop.sample {
     :measured(temperature) => sent == temperature
-    :between_readings => sent is not none
-      and log.pumped[stop.minute] - log.pumped[left + 1] >= stop.building.distance
+    :between_readings =>
+      sent is not none and log.pumped[stop.minute] - log.pumped[left + 1] >= stop.building.distance
     :no_reading => sent is none
   }
 }
