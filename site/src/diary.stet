@@ -28,7 +28,8 @@ spec fn state(log: Log, building: Building, minute: Int) -> State {
   if measured < water.should_be(log, building.distance, minute) - 30 { :cold } else { :warm }
 }
 
-spec fn shows(meter: Meter, real: State) -> Bool {
+spec fn shows(seen: Meter?, real: State) -> Bool {
+  meter = seen else return real == :warm
   meter.is_silent() == (real == :silent) and meter.needs_van() == (real == :cold)
 }
 
@@ -158,8 +159,8 @@ fn meter_notes(log: Log, building: Building) -> List<Note> {
   claim has_all_news(log, building, result)
 
   var found = List<Note>()
-  var earlier = meters.meter(log, building, clock.midnight)
-  for minute in clock.midnight + 1..=log.now() {
+  var earlier: Meter? = none
+  for minute in clock.midnight..=log.now() {
     invariant shows(earlier, state(log, building, minute - 1))
     invariant every before in 0..minute {
       if news(log, building, before) is some(happening) {
@@ -180,15 +181,18 @@ fn meter_notes(log: Log, building: Building) -> List<Note> {
   found
 }
 
-fn change(building: Building, earlier: Meter, later: Meter) -> Happening? {
+// At midnight, there's no earlier meter to compare with.
+fn change(building: Building, earlier: Meter?, later: Meter) -> Happening? {
   // A cold building whose meter drops out must not be written down as mended.
   claim if later.is_silent() { result is none | some(:fell_silent(_)) }
 
-  if later.is_silent() and not earlier.is_silent() { return Happening.fell_silent(building) }
-  if later.needs_van() and not earlier.needs_van() { return Happening.ran_cold(building) }
+  was_silent = earlier?.is_silent() else false
+  was_cold = earlier?.needs_van() else false
+  if later.is_silent() and not was_silent { return Happening.fell_silent(building) }
+  if later.needs_van() and not was_cold { return Happening.ran_cold(building) }
   if later.is_silent() or later.needs_van() { return none }
-  if earlier.is_silent() { return Happening.reported_again(building) }
-  if earlier.needs_van() { Happening.warmed(building) } else { none }
+  if was_silent { return Happening.reported_again(building) }
+  if was_cold { Happening.warmed(building) } else { none }
 }
 
 pub fn Happening.building(self) -> Building? {

@@ -3,14 +3,16 @@ import ./samples { from_midnight, library_reads, steady }
 test "each change between warm, cold and silent is noted once, in the minute that it happens" {
   (warm, cold, silent) = (library_reads(794), library_reads(700), steady(1))
   log = from_midnight(warm + cold + cold + silent + silent + warm + silent + cold + warm + warm)
-  expect notes(log).map(note => "{clock.text(note.minute)} {note.happening.sentence()}") == [
-    "00:08 Library warmed up again.",
-    "00:07 Library read colder than it should.",
-    "00:06 The meter at Library fell silent.",
-    "00:05 The meter at Library came back.",
-    "00:03 The meter at Library fell silent.",
-    "00:01 Library read colder than it should.",
-  ]
+  others = Building.all.filter(building => building != :library).reversed()
+  expect notes(log).map(note => "{clock.text(note.minute)} {note.happening.sentence()}")
+    == [
+      "00:08 Library warmed up again.",
+      "00:07 Library read colder than it should.",
+      "00:06 The meter at Library fell silent.",
+      "00:05 The meter at Library came back.",
+      "00:03 The meter at Library fell silent.",
+      "00:01 Library read colder than it should.",
+    ] + others.map(building => "00:00 The meter at {building.title} fell silent.")
 }
 
 test "a meter that's already cold or silent at midnight is noted then" {
