@@ -1,4 +1,4 @@
-import ./samples { from_midnight, library_reads, steady }
+import ./samples { from_midnight, library_reads, steady, tripped }
 
 test "each change between warm, cold and silent is noted once, in the minute that it happens" {
   (warm, cold, silent) = (library_reads(794), library_reads(700), steady(1))
@@ -19,4 +19,18 @@ test "a meter that's already cold or silent at midnight is noted then" {
   listed = notes(from_midnight(library_reads(700) + library_reads(700)))
   expect listed.has(Note { minute: clock.midnight, happening: :ran_cold(:library) })
   expect listed.has(Note { minute: clock.midnight, happening: :fell_silent(:ropewalk) })
+}
+
+test "a building isn't said to have warmed up when a trip brings its water down to its reading" {
+  log = from_midnight(tripped(5) + steady(12) + library_reads(496) + library_reads(496))
+  expect notes(log)[0].happening.sentence() == "Library no longer read colder than it should."
+}
+
+test "a caller who has a trip's water is told so, even if their meter reads high" {
+  var last = library_reads(540)
+  last[0].call = Call { from: :library, words: "It’s lukewarm." }
+  expect notes(from_midnight(tripped(5) + steady(13) + last)).any(
+    note => note.happening
+      is :called(_, _, "Their water left at 00:00, in the trip. It would pass.")
+  )
 }
