@@ -34,3 +34,46 @@ test "a caller who has a trip's water is told so, even if their meter reads high
       is :called(_, _, "Their water left at 00:00, in the trip. It would pass.")
   )
 }
+
+// The Library's water should be at 79.4 degrees, or at 49.6 if it left in a trip.
+type Scene { is_in_trip: Bool, reading: Int? }
+
+fn any_scene() -> Scene {
+  readings: List<Int?> = [none, 450, 496, 540, 763, 764, 830]
+  Scene { is_in_trip: each(false, true), reading: readings[each(0..readings.size)] }
+}
+
+fn Scene.is_short(self) -> Bool {
+  @reading is some(reading) and reading < (if @is_in_trip { 466 } else { 764 })
+}
+
+// What the operator would take each sentence to mean.
+fn bears_out(said: Str, before: Scene, now: Scene) -> Bool {
+  is_heard = now.reading is not none
+  match said {
+    "Library read colder than it should." => now.is_short()
+    "Library no longer read colder than it should." =>
+      before.is_short() and is_heard and not now.is_short()
+    "Library warmed up again." => (now.reading else 0) > (before.reading else 0)
+    "The meter at Library fell silent." => not is_heard
+    "The meter at Library came back." => before.reading is none and is_heard
+    "Their meter was silent, so the board couldn’t say." => not is_heard
+    "Their water left at 00:01, in the trip. It would pass." =>
+      now.is_in_trip and is_heard and not now.is_short()
+    "What left at 00:01 didn’t explain it. A job for the van." => now.is_short()
+    "Their meter showed no lack of heat." => now.reading is some(reading) and reading >= 764
+    else => false
+  }
+}
+
+test "whatever happens from one minute to the next, the figures bear out the list's words" {
+  (before, now) = (any_scene(), any_scene())
+  plant = [before, now].flat_map(scene => if scene.is_in_trip { tripped(1) } else { steady(1) })
+  var heard = [before, now].flat_map(scene => scene.reading.map(library_reads) else steady(1))
+  heard[1].call = Call { from: :library, words: "Well?" }
+  log = from_midnight(plant + steady(16) + heard)
+  for note in notes(log).filter(note => note.minute == log.now()) {
+    said = if note.happening is :called(_, _, reply) { reply } else { note.happening.sentence() }
+    expect bears_out(said, before, now)
+  }
+}
