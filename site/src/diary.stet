@@ -10,7 +10,7 @@ pub type Happening =
   | tripped
   | steadied(minutes: Int)
   | ran_cold(Building)
-  | warmed(Building)
+  | no_longer_short(Building)
   | fell_silent(Building)
   | reported_again(Building)
   | called(from: Building, words: Text, answer: Text)
@@ -40,7 +40,7 @@ spec fn news(log: Log, building: Building, minute: Int) -> Happening? {
   match (state(log, building, minute - 1), state(log, building, minute)) {
     (:cold | :warm, :silent) => Happening.fell_silent(building)
     (:silent | :warm, :cold) => Happening.ran_cold(building)
-    (:cold, :warm) => Happening.warmed(building)
+    (:cold, :warm) => Happening.no_longer_short(building)
     (:silent, :warm) => Happening.reported_again(building)
     else => none
   }
@@ -51,7 +51,7 @@ spec fn is_true(log: Log, note: Note) -> Bool {
     :tripped => 0 <= note.minute <= log.now() and trips.starts_trip(log, note.minute)
     :steadied(minutes) => 0 < minutes <= note.minute
       and trips.is_logged(log, Trip { start: note.minute - minutes, end: note.minute })
-    :ran_cold(at) | :warmed(at) | :fell_silent(at) | :reported_again(at) =>
+    :ran_cold(at) | :no_longer_short(at) | :fell_silent(at) | :reported_again(at) =>
       news(log, at, note.minute) == note.happening
     :called(from, words, _) => 0 <= note.minute <= log.now()
       and log.entries[note.minute].call == Call { from, words }
@@ -99,7 +99,7 @@ pub fn notes(log: Log) -> List<Note> {
 // A building is never written down as faulty or as mended while its meter is silent.
 pub proof fn silence_is_never_judged(log: Log, building: Building, note: Note) {
   require notes(log).has(note)
-  require note.happening == :ran_cold(building) or note.happening == :warmed(building)
+  require note.happening == :ran_cold(building) or note.happening == :no_longer_short(building)
   claim log.entries[note.minute].readings.has(building)
 }
 
@@ -145,11 +145,13 @@ fn call_notes(log: Log) -> List<Note> {
 
 // What the operator could tell a caller, going by the board in that minute.
 fn answer(log: Log, building: Building, minute: DayMinute) -> Text {
-  left = clock.text(water.departure(log, building.distance, minute))
+  departure = water.departure(log, building.distance, minute)
+  left = clock.text(departure)
   match meters.meter(log, building, minute) {
     :silent(_) => "Their meter was silent, so the board couldn’t say."
-    :reporting(_, :cooled_by_trip) => "Their water left at {left}, in the trip. It would pass."
     :reporting(_, :cold_by_itself) => "What left at {left} didn’t explain it. A job for the van."
+    :reporting(_, _) if log.entries[departure].boiler != :steady =>
+      "Their water left at {left}, in the trip. It would pass."
     :reporting(_, _) => "Their meter showed no lack of heat."
   }
 }
@@ -192,13 +194,17 @@ fn change(building: Building, earlier: Meter?, later: Meter) -> Happening? {
   if later.needs_van() and not was_cold { return Happening.ran_cold(building) }
   if later.is_silent() or later.needs_van() { return none }
   if was_silent { return Happening.reported_again(building) }
-  if was_cold { Happening.warmed(building) } else { none }
+  if was_cold { Happening.no_longer_short(building) } else { none }
 }
 
 pub fn Happening.building(self) -> Building? {
   match self {
     :tripped | :steadied(_) => none
-    :ran_cold(at) | :warmed(at) | :fell_silent(at) | :reported_again(at) | :called(at, _, _) => at
+    :ran_cold(at)
+      | :no_longer_short(at)
+      | :fell_silent(at)
+      | :reported_again(at)
+      | :called(at, _, _) => at
   }
 }
 
@@ -207,7 +213,7 @@ pub fn Happening.sentence(self) -> Text {
     :tripped => "The boiler tripped."
     :steadied(minutes) => "The boiler was steady again, after {clock.span(minutes)}."
     :ran_cold(building) => "{building.title} read colder than it should."
-    :warmed(building) => "{building.title} warmed up again."
+    :no_longer_short(building) => "{building.title} no longer read colder than it should."
     :fell_silent(building) => "The meter at {building.title} fell silent."
     :reported_again(building) => "The meter at {building.title} came back."
     :called(building, words, _) => "{building.title} called: “{words}”"

@@ -6,7 +6,7 @@ test "each change between warm, cold and silent is noted once, in the minute tha
   others = Building.all.filter(building => building != :library).reversed()
   expect notes(log).map(note => "{clock.text(note.minute)} {note.happening.sentence()}")
     == [
-      "00:08 Library warmed up again.",
+      "00:08 Library no longer read colder than it should.",
       "00:07 Library read colder than it should.",
       "00:06 The meter at Library fell silent.",
       "00:05 The meter at Library came back.",
@@ -29,10 +29,9 @@ test "a building isn't said to have warmed up when a trip brings its water down 
 test "a caller who has a trip's water is told so, even if their meter reads high" {
   var last = library_reads(540)
   last[0].call = Call { from: :library, words: "It’s lukewarm." }
-  expect notes(from_midnight(tripped(5) + steady(13) + last)).any(
-    note => note.happening
-      is :called(_, _, "Their water left at 00:00, in the trip. It would pass.")
-  )
+  listed = notes(from_midnight(tripped(5) + steady(13) + last)).map(note => note.happening)
+  reply = "Their water left at 00:00, in the trip. It would pass."
+  expect listed.has(:called(:library, "It’s lukewarm.", reply))
 }
 
 // The Library's water should be at 79.4 degrees, or at 49.6 if it left in a trip.
@@ -54,7 +53,6 @@ fn bears_out(said: Str, before: Scene, now: Scene) -> Bool {
     "Library read colder than it should." => now.is_short()
     "Library no longer read colder than it should." =>
       before.is_short() and is_heard and not now.is_short()
-    "Library warmed up again." => (now.reading else 0) > (before.reading else 0)
     "The meter at Library fell silent." => not is_heard
     "The meter at Library came back." => before.reading is none and is_heard
     "Their meter was silent, so the board couldn’t say." => not is_heard

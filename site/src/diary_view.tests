@@ -24,7 +24,7 @@ test "a silence in the middle of a fault isn't written down as a recovery" {
   tab = open_at(17, 0)
   notes = tab.texts(css(".diary li")).filter(note => note.contains("Ferry Hotel"))
   expect notes.size == 5
-  expect notes[0] == "16:48 Ferry Hotel warmed up again."
+  expect notes[0] == "16:48 Ferry Hotel no longer read colder than it should."
   expect notes[1] == "15:35 Ferry Hotel read colder than it should."
   expect notes[3] == "14:50 The meter at Ferry Hotel fell silent."
 }

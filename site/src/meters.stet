@@ -44,7 +44,8 @@ pub fn meter(log: Log, building: Building, minute: DayMinute) -> Meter {
   :reporting(Reading { minute, temperature }, judge(temperature - present.expected, left_in_trip))
 }
 
-// What's expected already allows for a trip, so a trip can't hide a fault, or be taken for one.
+// What's expected already allows for a trip, so a trip isn't taken for a fault. While its water is
+// there, a fault shows only if it makes the building colder still.
 fn judge(difference: Tenths, left_in_trip: Bool) -> Verdict {
   claim (result is :as_expected | :cooled_by_trip) == (-30 <= difference <= 30)
 
