@@ -106,3 +106,15 @@ test "Back returns from a departure to the reading that was traced" {
   tab.forward()
   expect tab.texts(css(".clock, .trace h2")) == ["05:00"]
 }
+
+test "Back returns even if the replay has since paused at that same minute and gone on" {
+  tab = open_at(7, 0)
+  tab.click(css(".diary b", text: "04:45"))
+  scrub_to(tab, 7, 0)
+  wait(1s)
+  tab.click("Play")
+  wait(1s)
+  tab.back()
+  wait(1s)
+  expect tab.texts(css(".play, .clock")) == ["Play", "07:00"]
+}
