@@ -118,3 +118,22 @@ test "Back returns even if the replay has since paused at that same minute and g
   wait(1s)
   expect tab.texts(css(".play, .clock")) == ["Play", "07:00"]
 }
+
+test "Back and Forward each show the moment in the address, whatever was done in between" {
+  set_time_limit(120s)
+  tab = open_at(7, 0)
+  tab.click(css(".diary b", text: "04:45"))
+  hour = each(6, 7)
+  scrub_to(tab, hour, 0)
+  wait(1s)
+
+  // These play, step and trace.
+  key = each("p", "right", "j")
+  tab.press(key)
+  tab.back()
+  expect tab.texts(css(".play, .clock, .trace h2")) == ["Play", "07:00"]
+  wait(each(0s, 1s))
+  tab.press(key)
+  tab.forward()
+  expect tab.texts(css(".play, .clock, .trace h2")) == ["Play", "0{hour}:00"]
+}
