@@ -109,11 +109,15 @@ task write_address {
 }
 
 task follow_history {
-  restart on router.url
+  // Two steps of the history can have the same address.
+  restart on router.url, router.arrival
 
   if router.arrival == :back_forward {
     go_to(minute_in_address())
     @traced = building_in_address()
+
+    // This changes `arrival`, so the next Back or Forward is noticed too.
+    router.replace(address(@now, @traced))
   }
 }
 
