@@ -42,3 +42,12 @@ test "the trace can be moved to the last line, and no further" {
   for _ in 0..each(1, 2) { tab.press("j") }
   expect tab.has_text(css(".trace h2"), "Fell View read")
 }
+
+test "holding P down pauses the replay, and doesn't start it again" {
+  tab = open_tab("/")
+  tab.click("Play")
+  tab.key_down("p")
+  tab.key_repeat("p")
+  tab.key_up("p")
+  expect tab.texts(css(".play")) == ["Play"]
+}
