@@ -51,3 +51,16 @@ test "holding P down pauses the replay, and doesn't start it again" {
   tab.key_up("p")
   expect tab.texts(css(".play")) == ["Play"]
 }
+
+test "a held key repeats a move, and does anything else just once" {
+  set_time_limit(120s)
+  command = commands[each(0..commands.size)]
+  (held, pressed) = (open_tab("/?trace=infirmary"), open_tab("/?trace=infirmary"))
+  held.key_down(command.keys)
+  held.key_repeat(command.keys)
+  held.key_up(command.keys)
+  pressed.press(command.keys)
+  if command.id is :step(_) | :move_trace(_) { pressed.press(command.keys) }
+  state = css(".play, .clock, .trace h2, dialog h2")
+  expect held.texts(state) == pressed.texts(state)
+}
