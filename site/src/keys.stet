@@ -25,7 +25,7 @@ var shows_help = false
 pub fn press(event: KeyEvent) {
   chosen = @listener.press(event, commands) else return
   match chosen {
-    :toggle => replay.toggle()
+    :toggle => if not event.repeat { replay.toggle() }
     :step(minutes) => replay.step(minutes)
     :move_trace(lines) => replay.move_trace(lines)
     :close_trace => replay.close_trace()

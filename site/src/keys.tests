@@ -56,9 +56,9 @@ test "a held key repeats a move, and does anything else just once" {
   set_time_limit(120s)
   command = commands[each(0..commands.size)]
   (held, pressed) = (open_tab("/?trace=infirmary"), open_tab("/?trace=infirmary"))
-  held.key_down(command.keys)
-  held.key_repeat(command.keys)
-  held.key_up(command.keys)
+  chord = command.keys.split('+').list()
+  for key in chord { held.key_down(key) }
+  held.key_repeat(chord[chord.size - 1])
   pressed.press(command.keys)
   if command.id is :step(_) | :move_trace(_) { pressed.press(command.keys) }
   state = css(".play, .clock, .trace h2, dialog h2")
