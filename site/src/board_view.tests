@@ -78,3 +78,9 @@ test "a trip that's here is given no end until the boiler is steady again" {
   scrub_to(tab, 5, 13)
   expect tab.has_text(css("#line-town_baths .trip"), "Here until about")
 }
+
+test "each column has its own heading" {
+  headings = open_tab("/").texts(css(".board th"))
+  expect headings[0] == "Building" and headings[1].starts_with("Water on its way")
+  expect headings[2..] == ["Left plant", "Should be", "Is", "Boiler trip", "Status"]
+}

@@ -53,3 +53,17 @@ test "taking hold of the slider stops the clock before it's moved" {
   wait(1s)
   expect time(tab) == "05:30"
 }
+
+test "the playhead is on an hour's label in that minute, and the slider says the same time" {
+  tab = open_tab("/")
+  for hour in 0..24 by 3 {
+    scrub_to(tab, hour, 0)
+    expect tab.attribute(css(".hour-line", text: time(tab)), "style")
+      == tab.attribute(css(".playhead"), "style")
+    expect tab.attribute("Time of day", "aria-valuetext") == time(tab)
+  }
+}
+
+test "the evening is marked as still to come, but not once it has been played" {
+  expect [6, 18].map(hour => open_at(hour, 0).count(css(".unplayed"))) == [1, 0]
+}

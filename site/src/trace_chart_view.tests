@@ -13,6 +13,13 @@ test "the chart joins the departure to the reading" {
   tab.click("Trace Hill School")
   expect ["x1", "y1", "x2", "y2"].map(name => drawn(tab, ".crossing line", name))
     == ["270.5", "18.7", "365", "115.7"]
+  for i in 1..=2 {
+    for axis in ["x", "y"] {
+      expect drawn(tab, "circle:nth-of-type({i})", "c{axis}")
+        == drawn(tab, ".crossing line", "{axis}{i}")
+    }
+  }
+
   expect drawn(tab, ".supplied", "d").contains("L225 49.4L")
   expect drawn(tab, ".expected", "d").ends_with("L365 101.4")
   expect drawn(tab, ".measured", "d").ends_with("L365 115.7")
@@ -30,6 +37,7 @@ test "each hour is labeled where it falls" {
   tab.click("Trace Library")
   expect tab.texts(css(".tick")) == ["02:00", "03:00", "04:00", "05:00", "06:00", "07:00"]
   expect tab.attribute(css(".tick", text: "05:00"), "x") == "225"
+  expect ["x1", "x2"].map(end => drawn(tab, ".grid:nth-of-type(4)", end)) == ["225", "225"]
 }
 
 test "a click in the middle of the chart traces the reading from two and a half hours before" {
@@ -48,4 +56,12 @@ test "the chart reaches further back for a departure that's five hours old" {
 
   // The water left at 03:24, which is 20 minutes into a chart of 320.
   expect drawn(tab, ".crossing line", "x1") == "36.88"
+}
+
+test "the gray curve has what the board expected in each earlier minute" {
+  tab = open_at(7, 0)
+  tab.click("Trace Library")
+
+  // At 05:30 the Library had the trip's water, and should have been at 53.6°.
+  expect drawn(tab, ".expected", "d").contains("L260 131.4L")
 }
