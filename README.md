@@ -65,8 +65,8 @@ The proofs are about the functions that work out the board, a trace and the list
 
 **The list of events is true.**
 
-- Proved: each event happened in its minute, and the latest comes first. The list has every start of a trip, every call today, and every minute in which a meter went between silent, short and neither. One that's silent or short at 00:00 is listed then.
-- Only tested: the answers to callers, that a trip's end isn't left out, and that nothing is listed twice.
+- Proved: each event happened in its minute, and the latest comes first. The list has every start and end of a trip, every call today, and every minute in which a meter went between silent, short and neither. One that's silent or short at 00:00 is listed then.
+- Only tested: the wording, the answers to callers, and that nothing is listed twice.
 
 **The replay keeps its pace.** This is only tested: it plays at the chosen speed at 4 or 120 frames a second, and a hidden tab doesn't leap ahead.
 

@@ -70,6 +70,14 @@ spec fn has_all_trips(log: Log, found: [Note]) -> Bool {
   }
 }
 
+spec fn has_all_trip_ends(log: Log, found: [Note]) -> Bool {
+  every minute in 1..=log.now() {
+    if trips.ends_trip(log, minute) {
+      any note in found { note.minute == minute and note.happening is :steadied(_) }
+    }
+  }
+}
+
 spec fn has_all_calls(log: Log, found: [Note]) -> Bool {
   every minute in clock.midnight..=log.now() {
     log.entries[minute].call is none
@@ -81,13 +89,14 @@ spec fn has_all_calls(log: Log, found: [Note]) -> Bool {
 pub fn notes(log: Log) -> List<Note> {
   claim every note in result { is_true(log, note) }
   claim every building in Building.all { has_all_news(log, building, result) }
-  claim has_all_trips(log, result) and has_all_calls(log, result)
+  claim has_all_trips(log, result) and has_all_trip_ends(log, result) and has_all_calls(log, result)
   claim every i in 1..result.size { result[i - 1].minute >= result[i].minute }
 
   var found = trip_notes(log) + call_notes(log)
   for done, building in Building.all {
     invariant every note in found { is_true(log, note) }
     invariant has_all_trips(log, found) and has_all_calls(log, found)
+    invariant has_all_trip_ends(log, found)
     invariant every other in Building.all[..done] { has_all_news(log, other, found) }
 
     found += meter_notes(log, building)
@@ -116,10 +125,19 @@ pub proof fn trouble_is_always_listed(log: Log, building: Building, minute: DayM
 
 fn trip_notes(log: Log) -> List<Note> {
   claim has_all_trips(log, result)
+  claim has_all_trip_ends(log, result)
   claim every note in result { is_true(log, note) }
 
   var found = List<Note>()
-  for trip in trips.find(log) {
+  all = trips.find(log)
+  for done, trip in all {
+    invariant every noted in all[..done] {
+      found.has(Note { minute: noted.start, happening: :tripped })
+        and if noted.end is some(end) {
+          any note in found { note.minute == end and note.happening is :steadied(_) }
+        }
+    }
+
     found.push(Note { minute: trip.start, happening: :tripped })
     if trip.end is some(end) {
       found.push(Note { minute: end, happening: :steadied(end - trip.start) })

@@ -45,6 +45,9 @@ pub fn find(log: Log) -> List<Trip> {
   }
 
   claim are_all_trips(log, result)
+  claim every minute in 1..=log.now() {
+    if ends_trip(log, minute) { result.any(trip => trip.end == minute) }
+  }
 
   var trips = List<Trip>()
   for minute in 0..=log.now() {
@@ -57,6 +60,10 @@ pub fn find(log: Log) -> List<Trip> {
 pub fn starts_trip(log: Log, minute: Int) -> Bool {
   log.entries[minute].boiler != :steady
     and (minute == 0 or log.entries[minute - 1].boiler == :steady)
+}
+
+pub spec fn ends_trip(log: Log, minute: Int) -> Bool {
+  is_steady(log, minute) and not is_steady(log, minute - 1)
 }
 
 fn trip_from(log: Log, start: Int) -> Trip {
