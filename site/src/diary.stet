@@ -181,6 +181,7 @@ fn meter_notes(log: Log, building: Building) -> List<Note> {
   var found = List<Note>()
   var earlier: Meter? = none
   for minute in clock.midnight..=log.now() {
+    // `earlier` is how the meter stood a minute ago, which is what `news` compares with.
     invariant shows(earlier, state(log, building, minute - 1))
     invariant every before in 0..minute {
       if news(log, building, before) is some(happening) {
