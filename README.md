@@ -11,6 +11,16 @@ It's a web page with no server, written in Stet. Stet's pages are experimental, 
     stet prove             # proves the claims
     stet release           # writes the site to site/dist
 
+## Questions for the owner
+
+The spec leaves these open. The invented day meets only the last two.
+
+1. **Should a call for the van outlast a trip?** Each minute is judged alone. A building that's stuck at 50° is as warm as a trip's water, so while that's there, the headline gives the all-clear and a caller is told that it will pass. The board could keep the call until steady water shows otherwise.
+2. **Should a meter that reads high hold back the all-clear?** Its line says "Reads high", but even at 120° the headline is "No building needs the van." It could be treated as a silent meter is.
+3. **Should readings from the evening before count?** A meter that was last heard at 23:50 is "Silent all day", with no age and no trace. It could show that reading.
+4. **Should the summary say that a silent meter was last heard cold?** One missed minute calls off the van, as at the Ferry Hotel at 14:50. Saying more might count as judging it.
+5. **May a trace cover the board in a narrow window?** At 1,024 pixels it lies over the readings and statuses until it's closed. It could go below the board, out of sight of its line.
+
 ## Using it
 
 - **Play, pause, or drag along the timeline.** The page opens at 05:30, with a trip on its way and the morning rush to come. A tenant calls at seven, and there's more in the afternoon and evening.
@@ -22,6 +32,7 @@ It's a web page with no server, written in Stet. Stet's pages are experimental, 
 ## What was invented
 
 - Each pipe takes a fixed share of the plant's flow. Water moves in order without mixing, and cools with its time on the way. The day's readings come from that same model, plus faults and a little meter error, so the board fits better than it would on a real network.
+- Meters read once a minute, so water that left at a low flow can go by unread at a higher one. A trace then says "between readings" for that stop.
 - A forecast assumes that the present flow will hold. It knows nothing of the usual morning rush, and gives no end for a trip until the boiler is steady again.
 - The van goes where a reading is more than 3.0°C below what it should be.
 - Meters report every minute, and one that misses a minute is silent. That holds even if it was cold when last heard from. The headline gives no all-clear while any meter is silent.
@@ -55,7 +66,7 @@ The proofs are about the functions that work out the board, a trace and the list
 
 **A reading traces back to its departure.**
 
-- Proved: the departure is the last minute whose water has been pumped that far. A building has a trace just when its meter has sent a reading today. The trace is of the latest one, and has the same verdict as the line. It stops at each building upstream, in order, in the minute that the water got there, with what that meter read of it. Where the water went by between two readings, the stop has neither.
+- Proved: the departure is the last minute whose water has been pumped that far. A building has a trace just when its meter has sent a reading today. The trace is of the latest one, and has the same verdict as the line. It stops at each building upstream, in order, in the minute that the water got there, with that meter's reading from then, unless later water had already got there. So each of today's readings on the way traces back to the same departure.
 - Only tested: the trace's story and chart. Departures are also compared with a pipe that's filled a thousand liters at a time.
 
 **A trip travels down the board, and draws nearer as the flow rises.**
@@ -66,7 +77,7 @@ The proofs are about the functions that work out the board, a trace and the list
 **The list of events is true.**
 
 - Proved: each event happened in its minute, and the latest comes first. The list has every start and end of a trip, every call today, and every minute in which a meter went between silent, short and neither. One that's silent or short at 00:00 is listed then.
-- Only tested: the wording, the answers to callers, and that nothing is listed twice.
+- Only tested: the wording, the answers to callers, and that nothing is listed twice. What's said of a meter or to a caller is checked against the figures, in and out of a trip.
 
 **The replay keeps its pace.** This is only tested: it plays at the chosen speed at 4 or 120 frames a second, and a hidden tab doesn't leap ahead.
 
