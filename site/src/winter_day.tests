@@ -3,6 +3,8 @@ import ./meters
 import ./reading_back { appearance }
 import ./samples { Days }
 
+pub fn invented_day() -> List<Entry> { whole_log().entries }
+
 expect [0, 10, 15, 20, 99].map(minute => along([(10, 100), (20, 50)], minute))
   == [100, 100, 75, 50, 50]
 

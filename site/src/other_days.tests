@@ -1,0 +1,76 @@
+// The whole page, on days that differ from the invented one in a single meter.
+import test_tabs { BrowserTab, css }
+import ./clock { at }
+import ./log { Call, Entry }
+import ./reading_back { open_at, scrub_to }
+import ./replay { Day }
+import ./samples { Days }
+import ./winter_day { invented_day }
+
+with test_tabs
+
+fn events_about(tab: BrowserTab, name: Str) -> List<Text> {
+  tab.texts(css(".diary li:not(.call)")).filter(event => event.contains(name))
+}
+
+// The evening's trip is at the Library from 20:36 through 20:52.
+fn stuck_library() -> List<Entry> {
+  var entries = invented_day()
+  for minute in at(20, 0)..=at(20, 45) { entries[minute].readings[:library] = 500 }
+  entries
+}
+
+fn stuck_library_calls() -> Days {
+  var entries = stuck_library()
+  entries[at(20, 45)].call = Call { from: :library, words: "It’s cold." }
+  Days { waiting: [entries] }
+}
+
+test "a call for the van outlasts a trip" with Day = stuck_library_calls() {
+  set_time_limit(120s)
+  tab = open_at(20, 0)
+  tab.click("Trace Library")
+  hidden = "Library read colder than it should, and the trip may be hiding that."
+  for minute in 0..=52 {
+    scrub_to(tab, 20, minute)
+    expect tab.texts(css(".advice h2, tr.van .verdict, .station.van"))
+      == ["Send the van to Library.", "Send the van", "Library"]
+    for said in tab.texts(css(".advice p, .story")) {
+      expect said.contains(hidden) == (minute >= 44)
+      expect said.contains("° colder") == (minute < 44)
+    }
+  }
+
+  scrub_to(tab, 20, 43)
+  expect tab.has_text(css(".advice p"), "Library is 4.5° colder than it should be.")
+  scrub_to(tab, 20, 53)
+  expect tab.texts(css(".advice h2, .van")) == ["No building needs the van."]
+}
+
+test "the list of events and a caller's answer follow a call through a trip"
+    with Day = stuck_library_calls() {
+  tab = open_at(23, 59)
+  expect events_about(tab, "Library") == [
+    "20:53 Library no longer read colder than it should.",
+    "20:00 Library read colder than it should.",
+  ]
+  expect tab.texts(css(".diary .call"))[1]
+    == "20:45 Library called: “It’s cold.” Their meter had "
+      + "read colder than it should, and the trip may have been hiding that. A job for the van."
+}
+
+fn stuck_library_misses_a_minute() -> Days {
+  var entries = stuck_library()
+  _ = entries[at(20, 47)].readings.swap_remove(:library)
+  Days { waiting: [entries] }
+}
+
+test "a silence ends a call, even in a trip" with Day = stuck_library_misses_a_minute() {
+  tab = open_at(20, 47)
+  expect tab.texts(css("#line-library .verdict, .van")) == ["Silent 1 min"]
+
+  // Its last reading was 49.9°, against 49.5°.
+  expect not tab.screen().contains("Its last reading")
+  scrub_to(tab, 20, 48)
+  expect tab.texts(css("#line-library .verdict, .van")) == ["Cool from trip"]
+}
