@@ -83,6 +83,22 @@ pub fn Meter.latest(self) -> Reading? {
   }
 }
 
+// The van is never turned back on the word of a trip's water, whatever the meter makes of it.
+pub proof fn a_trip_never_ends_a_call(log: Log, building: Building, minute: DayMinute) {
+  require clock.midnight < minute <= log.now() and meter(log, building, minute - 1).needs_van()
+  require log.entries[minute].readings.has(building)
+  require log.entries[water.departure(log, building.distance, minute)].boiler != :steady
+  claim meter(log, building, minute).needs_van()
+}
+
+// Nor does it ever set out without a fresh reading that's over three degrees short.
+pub proof fn only_a_short_reading_begins_a_call(log: Log, building: Building, minute: DayMinute) {
+  require minute <= log.now() and meter(log, building, minute).needs_van()
+  require minute == clock.midnight or not meter(log, building, minute - 1).needs_van()
+  claim log.entries[minute].readings.get(building) is some(measured)
+    and measured < water.should_be(log, building.distance, minute) - 30
+}
+
 // However cold the plant runs, the van isn't sent to a building that's as warm as its water was
 // when it left. This leaves out only a plant that's colder than the ground, which is at 5 degrees.
 pub proof fn no_van_for_the_plants_fault(log: Log, building: Building, measured: Tenths) {
