@@ -15,11 +15,14 @@ It's a web page with no server, written in Stet. Stet's pages are experimental, 
 
 The spec leaves these open. The invented day meets only the last two.
 
-1. **Should a call for the van outlast a trip?** Each minute is judged alone. A building that's stuck at 50° is as warm as a trip's water, so while that's there, the headline gives the all-clear and a caller is told that it will pass. The board could keep the call until steady water shows otherwise.
-2. **Should a meter that reads high hold back the all-clear?** Its line says "Reads high", but even at 120° the headline is "No building needs the van." It could be treated as a silent meter is.
-3. **Should readings from the evening before count?** A meter that was last heard at 23:50 is "Silent all day", with no age and no trace. It could show that reading.
-4. **Should the summary say that a silent meter was last heard cold?** One missed minute calls off the van, as at the Ferry Hotel at 14:50. Saying more might count as judging it.
-5. **May a trace cover the board in a narrow window?** At 1,024 pixels it lies over the readings and statuses until it's closed. It could go below the board, out of sight of its line.
+1. **Should a meter that reads high hold back the all-clear?** Its line says "Reads high", but even at 120° the headline is "No building needs the van." It could be treated as a silent meter is.
+2. **Should readings from the evening before count?** A meter that was last heard at 23:50 is "Silent all day", with no age and no trace. It could show that reading.
+3. **Should the summary say that a silent meter was last heard cold?** One missed minute calls off the van, as at the Ferry Hotel at 14:50. Saying more might count as judging it.
+4. **May a trace cover the board in a narrow window?** At 1,024 pixels it lies over the readings and statuses until it's closed. It could go below the board, out of sight of its line.
+
+## What the board says, and when
+
+- **A call for the van outlasts a trip.** A call begins on a fresh reading that's over 3.0° short. It stands while the meter reports and its water left in a trip, whatever it reads. Only a reading of steady water, or a silence, ends it. So a repair made during a trip shows only after it.
 
 ## Using it
 
@@ -34,7 +37,6 @@ The spec leaves these open. The invented day meets only the last two.
 - Each pipe takes a fixed share of the plant's flow. Water moves in order without mixing, and cools with its time on the way. The day's readings come from that same model, plus faults and a little meter error, so the board fits better than it would on a real network.
 - Meters read once a minute, so water that left at a low flow can go by unread at a higher one. A trace then says "between readings" for that stop.
 - A forecast assumes that the present flow will hold. It knows nothing of the usual morning rush, and gives no end for a trip until the boiler is steady again.
-- The van goes where a reading is more than 3.0°C below what it should be.
 - Meters report every minute, and one that misses a minute is silent. That holds even if it was cold when last heard from. The headline gives no all-clear while any meter is silent.
 - Scrubbing, stepping, tracing and opening the help all pause the replay.
 
@@ -56,12 +58,12 @@ The proofs are about the functions that work out the board, a trace and the list
 
 **A silent meter shows its last reading's age, and is never judged.**
 
-- Proved: a meter has a verdict just when it sent a reading in that minute. Otherwise it has the day's latest reading, if any. The list of events never has a fault or a recovery in a minute when that meter was silent. The headline is "No building needs the van." just when every meter is reporting and none is short.
+- Proved: a meter has a verdict just when it sent a reading in that minute. Otherwise it has the day's latest reading, if any. The list of events never has a fault or a recovery in a minute when that meter was silent. The headline is "No building needs the van." just when every meter is reporting and the van is wanted nowhere.
 - Only tested: the age that's shown, and the other wording. Each state of a meter is read back from its line, the map, the summary, its trace and a caller's answer, on a day that's made to reach them all.
 
 **A building that's cold by itself stands out.**
 
-- Proved: the van's list has every building whose fresh reading is over 3.0° short, and no other, and the headline begins "Send the van" just when there is one. What a reading should be follows the model's formula for cooling. The van is never sent for a reading as warm as the water was on leaving, given a plant at 5° or more. A trip is never blamed for water that left while the boiler was steady.
+- Proved: the van's list has every building whose fresh reading is over 3.0° short, or that was called for a minute ago and now reads a trip's water, and no other. So only a short reading begins a call, and no reading of a trip's water ends one. The headline begins "Send the van" just when there is a call. What a reading should be follows the model's formula for cooling. No call begins on a reading as warm as the water was on leaving, given a plant at 5° or more. A trip is never blamed for water that left while the boiler was steady.
 - Only tested: the names in the headline, and how it looks. In screenshots at a phone's width and a desk's, light and dark, that building's line and dot are the only blue ones, and every line's words have contrast. The van's calls are also compared with the day's real faults, for every building and minute.
 
 **A reading traces back to its departure.**
@@ -76,7 +78,7 @@ The proofs are about the functions that work out the board, a trace and the list
 
 **The list of events is true.**
 
-- Proved: each event happened in its minute, and the latest comes first. The list has every start and end of a trip, every call today, and every minute in which a meter went between silent, short and neither. One that's silent or short at 00:00 is listed then.
+- Proved: each event happened in its minute, and the latest comes first. The list has every start and end of a trip, every call today, and every minute in which a meter went between silent, called for and neither. One that's silent or short at 00:00 is listed then.
 - Only tested: the wording, the answers to callers, and that nothing is listed twice. What's said of a meter or to a caller is checked against the figures, in and out of a trip.
 
 **The replay keeps its pace.** This is only tested: it plays at the chosen speed at 4 or 120 frames a second, and a hidden tab doesn't leap ahead.

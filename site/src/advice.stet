@@ -1,24 +1,28 @@
 // The board summed up in a few sentences, beginning with where to send the van.
-import ./board { Board, Line, reads_short }
+import ./board { Board, Line }
 import ./clock
 import ./log { Log }
+import ./meters { is_called_for }
 import ./words { degrees }
 
 pub fn van_stops(board: Board) -> List<Line> { board.lines.filter(line => line.meter.needs_van()) }
 
-// The van goes to each building whose fresh reading is short, and to no other. So it's never sent
-// on the word of a silent meter.
-pub proof fn the_van_goes_by_fresh_readings(log: Log) {
-  claim every line in van_stops(Board(log)) { reads_short(log, line.building) }
+// The van goes to each building that's called for, and to no other. It's never sent on the word of
+// a silent meter.
+pub proof fn the_van_follows_the_calls(log: Log) {
+  claim every line in van_stops(Board(log)) {
+    is_called_for(log, line.building, log.now()) and log.latest().readings.has(line.building)
+  }
+
   claim every line in Board(log).lines {
-    if reads_short(log, line.building) { van_stops(Board(log)).has(line) }
+    if is_called_for(log, line.building, log.now()) { van_stops(Board(log)).has(line) }
   }
 }
 
 pub fn headline(board: Board) -> Text {
   claim result.starts_with("Send the van") == board.lines.any(line => line.meter.needs_van())
   claim (result == "No building needs the van.") == every line in board.lines {
-    line.meter is :reporting(_, verdict) and verdict != :cold_by_itself
+    line.meter is :reporting(_, _) and not line.meter.needs_van()
   }
 
   stops = van_stops(board)
@@ -33,12 +37,13 @@ pub fn headline(board: Board) -> Text {
 }
 
 pub fn details(board: Board) -> List<Text> {
-  board.lines.filter_map(shortfall)
+  board.lines.filter_map(reason_for_van)
     + trip_news(board)
     + board.lines.filter_map(line => silence(line, board.now))
 }
 
-fn shortfall(line: Line) -> Text? {
+fn reason_for_van(line: Line) -> Text? {
+  if line.meter is :reporting(_, :call_held) { return words.held_call(line.building) }
   :reporting(reading, :cold_by_itself) = line.meter else return none
   "{line.building.title} is {degrees(line.journey.expected - reading.temperature)} colder than it should be."
 }

@@ -39,7 +39,8 @@ view Page() {
         <p class="footnote">
           <b>"Choose any line to trace its reading back to the plant. "</b>
           "Times that are due assume that the present flow will hold. The van goes where a fresh "
-          "reading is more than {degrees(meters.tolerance)} below what it should be."
+          "reading is more than {degrees(meters.tolerance)} below what it should be, and a trip "
+          "doesn’t call it off."
         </p>
       </section>
       <aside>

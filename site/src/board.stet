@@ -19,7 +19,7 @@ pub fn Board.new(log: Log) -> Board {
   claim every line in result.lines {
     line.journey == water.journey(log, line.building.distance, log.now())
       and line.meter == meters.meter(log, line.building, log.now())
-      and line.meter.needs_van() == reads_short(log, line.building)
+      and line.meter.needs_van() == meters.is_called_for(log, line.building, log.now())
   }
 
   claim every line in result.lines {
@@ -46,15 +46,10 @@ pub fn Board.new(log: Log) -> Board {
   Board { now: log.now(), lines, slugs, hour_marks: hour_marks(log) }
 }
 
-// Whether a reading from this very minute is more than three degrees below what's expected.
-pub spec fn reads_short(log: Log, building: Building) -> Bool {
-  expected = water.journey(log, building.distance, log.now()).expected
-  log.latest().readings.get(building) is some(measured) and measured < expected - 30
-}
-
 fn line_for(log: Log, building: Building, found: [Trip]) -> Line {
   proved require trips.are_all_trips(log, found)
-  claim result.building == building and result.meter.needs_van() == reads_short(log, building)
+  claim result.building == building
+  claim result.meter.needs_van() == meters.is_called_for(log, building, log.now())
 
   Line {
     building,

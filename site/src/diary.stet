@@ -24,8 +24,8 @@ type State = silent | cold | warm
 spec fn state(log: Log, building: Building, minute: Int) -> State {
   opaque
   if minute < clock.midnight { return :warm }
-  measured = log.entries[minute].readings.get(building) else return :silent
-  if measured < water.should_be(log, building.distance, minute) - 30 { :cold } else { :warm }
+  if not log.entries[minute].readings.has(building) { return :silent }
+  if meters.is_called_for(log, building, minute) { :cold } else { :warm }
 }
 
 spec fn shows(seen: Meter?, real: State) -> Bool {
@@ -112,7 +112,7 @@ pub proof fn silence_is_never_judged(log: Log, building: Building, note: Note) {
   claim log.entries[note.minute].readings.has(building)
 }
 
-// The list never keeps quiet about a building that's short or silent.
+// The list never keeps quiet about a building that's called for or silent.
 pub proof fn trouble_is_always_listed(log: Log, building: Building, minute: DayMinute) {
   require minute <= log.now() and state(log, building, minute) != :warm
   claim any note in notes(log) {
@@ -168,6 +168,9 @@ fn answer(log: Log, building: Building, minute: DayMinute) -> Text {
   match meters.meter(log, building, minute) {
     :silent(_) => "Their meter was silent, so the board couldn’t say."
     :reporting(_, :cold_by_itself) => "What left at {left} didn’t explain it. A job for the van."
+    :reporting(_, :call_held) =>
+      "Their meter had read colder than it should, and the trip may have been hiding that. "
+        + "A job for the van."
     :reporting(_, _) if log.entries[departure].boiler != :steady =>
       "Their water left at {left}, in the trip. It would pass."
     :reporting(_, _) => "Their meter showed no lack of heat."
@@ -189,7 +192,7 @@ fn meter_notes(log: Log, building: Building) -> List<Note> {
       }
     }
 
-    later = meters.meter(log, building, minute)
+    later = earlier?.next(log, building, minute) else meters.meter(log, building, minute)
     prove shows(later, state(log, building, minute))
     prove change(building, earlier, later) == news(log, building, minute)
     if change(building, earlier, later) is some(happening) {

@@ -23,7 +23,7 @@ test "a meter that's already cold or silent at midnight is noted then" {
 
 test "a building isn't said to have warmed up when a trip brings its water down to its reading" {
   log = from_midnight(tripped(5) + steady(12) + library_reads(496) + library_reads(496))
-  expect notes(log)[0].happening.sentence() == "Library no longer read colder than it should."
+  expect notes(log)[0] == Note { minute: log.now() - 1, happening: :ran_cold(:library) }
 }
 
 test "a caller who has a trip's water is told so, even if their meter reads high" {
@@ -49,15 +49,18 @@ fn Scene.is_short(self) -> Bool {
 // What the operator would take each sentence to mean.
 fn bears_out(said: Str, before: Scene, now: Scene) -> Bool {
   is_heard = now.reading is not none
+  is_held = before.is_short() and now.is_in_trip and is_heard and not now.is_short()
   match said {
     "Library read colder than it should." => now.is_short()
     "Library no longer read colder than it should." =>
-      before.is_short() and is_heard and not now.is_short()
+      before.is_short() and is_heard and not now.is_short() and not is_held
     "The meter at Library fell silent." => not is_heard
     "The meter at Library came back." => before.reading is none and is_heard
     "Their meter was silent, so the board couldn’t say." => not is_heard
     "Their water left at 00:01, in the trip. It would pass." =>
-      now.is_in_trip and is_heard and not now.is_short()
+      now.is_in_trip and is_heard and not now.is_short() and not is_held
+    "Their meter had read colder than it should, and the trip may have been hiding that. A job for the van." =>
+      is_held
     "What left at 00:01 didn’t explain it. A job for the van." => now.is_short()
     "Their meter showed no lack of heat." => now.reading is some(reading) and reading >= 764
     else => false

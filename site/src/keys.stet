@@ -55,7 +55,9 @@ pub view Help() {
       </p>
       <p>
         "A building that’s more than {degrees(meters.tolerance)} below what it should be has a "
-        "fault of its own, and needs the van. A silent meter is never judged either way."
+        "fault of its own, and needs the van. A trip can hide such a fault, so the call lasts until "
+        "steady water shows it mended, or the meter falls silent. A silent meter is never judged "
+        "either way."
       </p>
       <shortcuts.Sheet commands={commands}/>
       <footer><button on.click={@shows_help = false}>"Close"</button></footer>

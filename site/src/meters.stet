@@ -7,12 +7,37 @@ import ./water
 // A reading within three degrees of what's expected is put down to the meter and the model.
 pub const tolerance = 30
 
-pub type Verdict = as_expected | cooled_by_trip | cold_by_itself | too_warm
+// `call_held` is for a reading that isn't short, but can't end a call for the van, since a building
+// that's stuck cold may be as warm as a trip's water.
+pub type Verdict = as_expected | cooled_by_trip | cold_by_itself | call_held | too_warm
 
 pub data Reading { minute: DayMinute, temperature: Tenths }
 
 // Only a meter that's reporting has room for a verdict.
 pub type Meter = reporting(reading: Reading, verdict: Verdict) | silent(last: Reading?)
+
+// Whether the meter sent a reading in this minute that was over three degrees below what it should
+// have been.
+pub spec fn reads_short(log: Log, building: Building, minute: DayMinute) -> Bool {
+  require minute <= log.now()
+
+  log.entries[minute].readings.get(building) is some(measured)
+    and measured < water.should_be(log, building.distance, minute) - 30
+}
+
+pub spec fn reads_a_trip(log: Log, building: Building, minute: DayMinute) -> Bool {
+  require minute <= log.now()
+
+  log.entries[minute].readings.has(building)
+    and log.entries[water.departure(log, building.distance, minute)].boiler != :steady
+}
+
+// A short reading calls for the van, and the call lasts while the meter reads a trip's water.
+pub spec fn is_called_for(log: Log, building: Building, minute: Int) -> Bool {
+  if minute < clock.midnight or minute > log.now() { return false }
+  reads_short(log, building, minute)
+    or (reads_a_trip(log, building, minute) and is_called_for(log, building, minute - 1))
+}
 
 // A building's meter as it stood in this minute.
 pub fn meter(log: Log, building: Building, minute: DayMinute) -> Meter {
@@ -25,13 +50,18 @@ pub fn meter(log: Log, building: Building, minute: DayMinute) -> Meter {
     reading.minute == minute and sent == reading.temperature
   }
 
-  claim result.needs_van() == (sent is some(measured) and journey.expected - measured > 30)
+  claim result.needs_van() == is_called_for(log, building, minute)
+  claim (result is :reporting(_, :cold_by_itself)) == reads_short(log, building, minute)
 
-  // A fresh reading is called too warm just when it's over three degrees high, and is never called
-  // as expected if its water left in a trip.
+  // A fresh reading is called too warm just when it's over three degrees high and no call is held,
+  // and is never called as expected if its water left in a trip.
   claim (result is :reporting(_, :too_warm))
-    == (sent is some(measured) and measured - journey.expected > 30)
+    == (sent is some(measured) and measured - journey.expected > 30 and not result.needs_van())
   claim if result is :reporting(_, :as_expected) { log.entries[journey.left].boiler == :steady }
+
+  claim if result is :reporting(reading, :as_expected | :cooled_by_trip) {
+    -30 <= reading.temperature - journey.expected <= 30
+  }
 
   // The boiler is never blamed for water that left while it was steady.
   claim if result is :reporting(_, :cooled_by_trip) { log.entries[journey.left].boiler != :steady }
@@ -39,19 +69,48 @@ pub fn meter(log: Log, building: Building, minute: DayMinute) -> Meter {
   temperature = log.entries[minute].readings.get(building)
     else return :silent(last_reading(log, building, minute))
 
-  present = water.journey(log, building.distance, minute)
-  left_in_trip = log.entries[present.left].boiler != :steady
-  :reporting(Reading { minute, temperature }, judge(temperature - present.expected, left_in_trip))
+  reading = Reading { minute, temperature }
+  :reporting(reading, judge(log, building, reading, had_call(log, building, minute - 1)))
+}
+
+// The same meter a minute later. This spares a walk through the day from looking back at each step.
+pub fn Meter.next(self, log: Log, building: Building, minute: DayMinute) -> Meter {
+  require minute <= log.now()
+  proved require @needs_van() == is_called_for(log, building, minute - 1)
+  claim result.needs_van() == is_called_for(log, building, minute)
+  claim result.is_silent() == not log.entries[minute].readings.has(building)
+
+  temperature = log.entries[minute].readings.get(building) else return :silent(@latest())
+  reading = Reading { minute, temperature }
+  :reporting(reading, judge(log, building, reading, @needs_van()))
 }
 
 // What's expected already allows for a trip, so a trip isn't taken for a fault. While its water is
-// there, a fault shows only if it makes the building colder still.
-fn judge(difference: Tenths, left_in_trip: Bool) -> Verdict {
-  claim (result is :as_expected | :cooled_by_trip) == (-30 <= difference <= 30)
-
+// there, a new fault shows only if it makes the building colder still.
+fn judge(log: Log, building: Building, reading: Reading, was_called_for: Bool) -> Verdict {
+  journey = water.journey(log, building.distance, reading.minute)
+  difference = reading.temperature - journey.expected
+  left_in_trip = log.entries[journey.left].boiler != :steady
   if difference < -tolerance { return :cold_by_itself }
+  if was_called_for and left_in_trip { return :call_held }
   if difference > tolerance { return :too_warm }
   if left_in_trip { :cooled_by_trip } else { :as_expected }
+}
+
+// Looks back past the readings that would only have held a call, to the minute that settled it.
+fn had_call(log: Log, building: Building, until: Int) -> Bool {
+  require until <= log.now()
+  claim result == is_called_for(log, building, until)
+
+  for minute in reverse clock.midnight..until + 1 {
+    invariant is_called_for(log, building, until) == is_called_for(log, building, minute - 1)
+
+    temperature = log.entries[minute].readings.get(building) else return false
+    verdict = judge(log, building, Reading { minute, temperature }, was_called_for: true)
+    if verdict != :call_held { return verdict == :cold_by_itself }
+  }
+
+  false
 }
 
 // The latest of the day's readings, up to and including this minute.
@@ -72,7 +131,7 @@ fn last_reading(log: Log, building: Building, until: DayMinute) -> Reading? {
   none
 }
 
-pub fn Meter.needs_van(self) -> Bool { self is :reporting(_, :cold_by_itself) }
+pub fn Meter.needs_van(self) -> Bool { self is :reporting(_, :cold_by_itself | :call_held) }
 
 pub fn Meter.is_silent(self) -> Bool { self is :silent(_) }
 
@@ -99,10 +158,12 @@ pub proof fn only_a_short_reading_begins_a_call(log: Log, building: Building, mi
     and measured < water.should_be(log, building.distance, minute) - 30
 }
 
-// However cold the plant runs, the van isn't sent to a building that's as warm as its water was
-// when it left. This leaves out only a plant that's colder than the ground, which is at 5 degrees.
+// However cold the plant runs, no call begins for a building that's as warm as its water was when
+// it left. This leaves out only a plant that's colder than the ground, which is at 5 degrees.
 pub proof fn no_van_for_the_plants_fault(log: Log, building: Building, measured: Tenths) {
   require log.latest().readings.get(building) == measured
   require measured >= water.journey(log, building.distance, log.now()).left_at >= 50
-  claim not meter(log, building, log.now()).needs_van()
+  claim if meter(log, building, log.now()).needs_van() {
+    reads_a_trip(log, building, log.now()) and is_called_for(log, building, log.now() - 1)
+  }
 }

@@ -26,6 +26,18 @@ test "a trip doesn't hide a building's own fault" {
   expect library_after(tripped(5) + steady(13) + library_reads(450)).needs_van()
 }
 
+test "a trip holds a call whatever the meter reads, until the first reading of steady water" {
+  in_trip = List.filled(5, each(466, 496, 794, 1_200)).flat_map(library_reads)
+  held = tripped(5) + steady(12) + library_reads(700) + in_trip
+  expect library_after(held) is :reporting(_, :call_held)
+  expect library_after(held + library_reads(794)) is :reporting(_, :as_expected)
+}
+
+test "a call that begins in a trip is held too" {
+  expect library_after(tripped(5) + steady(13) + [496, 450, 496, 496].flat_map(library_reads))
+    is :reporting(_, :call_held)
+}
+
 test "a silent meter keeps its last reading and loses its verdict" {
   temperature = each(400, 794)
   expect library_after(library_reads(790) + library_reads(temperature) + steady(each(1, 90)))

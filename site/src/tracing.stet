@@ -114,6 +114,7 @@ pub fn Trace.conclusion(self, now: Int) -> Text {
     :reporting(_, :as_expected) => "The reading agrees. No van is needed."
     :reporting(_, :cooled_by_trip) => "The trip explains it. No van is needed."
     :reporting(_, :cold_by_itself) => "It’s {gap} colder than that. Send the van."
+    :reporting(_, :call_held) => "{words.held_call(@building)} Send the van."
     :reporting(_, :too_warm) => "It’s {gap} warmer than that. The meter may be out."
   }
 }

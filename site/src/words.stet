@@ -2,6 +2,7 @@
 import ./clock
 import ./log { Tenths }
 import ./meters { Meter, Verdict }
+import ./network { Building }
 
 pub fn degrees(tenths: Tenths) -> Text {
   sign = if tenths < 0 { "−" } else { "" }
@@ -21,8 +22,12 @@ pub fn status(meter: Meter, now: Int) -> Text {
 expect status(:silent(none), clock.midnight) == "Silent all day"
 
 table verdict_label(verdict: Verdict) -> Str {
-  :as_expected    => "As expected"
-  :cooled_by_trip => "Cool from trip"
-  :cold_by_itself => "Send the van"
-  :too_warm       => "Reads high"
+  :as_expected                  => "As expected"
+  :cooled_by_trip               => "Cool from trip"
+  :cold_by_itself or :call_held => "Send the van"
+  :too_warm                     => "Reads high"
+}
+
+pub fn held_call(building: Building) -> Text {
+  "{building.title} read colder than it should, and the trip may be hiding that."
 }

@@ -9,16 +9,18 @@ import ./samples { Days, day_starting, library_reads, steady, tripped }
 with test_tabs
 with Day = every_state()
 
-// In the six minutes from 00:14, the Library's meter hasn't yet been heard from, is as expected, is
-// too warm, is cold by itself, is cooled by the trip, and is silent. It calls in each of them.
+// In the seven minutes from 00:14, the Library's meter hasn't yet been heard from, is as expected,
+// is too warm, is cold by itself, has that call held by the trip, is silent, and is cooled by the
+// trip. It calls in each of them.
 fn every_state() -> Days {
-  var states = steady(1) + [794, 830, 700, 496].flat_map(library_reads) + steady(1)
+  var states =
+    steady(1) + [794, 830, 700, 496].flat_map(library_reads) + steady(1) + library_reads(496)
   for edit entry in states { entry.call = Call { from: :library, words: "Well?" } }
   day_starting(tripped(5) + steady(9) + states)
 }
 
 fn in_each_state(tab: BrowserTab, selector: Str) -> List<Text> {
-  List.filled_by(6, i => {
+  List.filled_by(7, i => {
     scrub_to(tab, 0, 14 + i)
     tab.texts(css(selector)).join(" | ")
   })
@@ -30,31 +32,34 @@ test "a line gives each state its own reading and status" {
     "79.4° | As expected",
     "83.0° | Reads high",
     "70.0° | Send the van",
-    "49.6° | Cool from trip",
+    "49.6° | Send the van",
     "was 49.6° | Silent 1 min",
+    "49.6° | Cool from trip",
   ]
 }
 
-test "only a building that's cold by itself is marked for the van, and only a silent one as silent" {
+test "only a building that's called for is marked for the van, and only a silent one as silent" {
   tab = open_tab("/?trace=library")
   for mark in ["tr.van", ".verdict:has(svg)", ".station.van", ".advice .cold", ".story .cold"] {
     expect in_each_state(tab, mark).map(text => text != "")
-      == [false, false, false, true, false, false]
+      == [false, false, false, true, true, false, false]
   }
 
   for mark in ["tr.silent", ".station.silent"] {
     expect in_each_state(tab, mark).map(text => text.contains("Library"))
-      == [true, false, false, false, false, true]
+      == [true, false, false, false, false, true, false]
   }
 }
 
-test "the summary speaks of a building only if it's cold by itself or silent" {
+test "the summary speaks of a building only if it's called for or silent" {
   tab = open_tab("/")
   (no_van, van) = ("No reporting meter calls for the van.", "Send the van to Library.")
-  expect in_each_state(tab, ".advice h2") == [no_van, no_van, no_van, van, no_van, no_van]
+  expect in_each_state(tab, ".advice h2") == [no_van, no_van, no_van, van, van, no_van, no_van]
   about_its_meter = in_each_state(tab, ".advice p").map(details => {
     sentences = details.split_text(". ").list()
-    sentences.filter(said => said.contains("Library") and not said.contains("trip")).join(" | ")
+    sentences
+      .filter(said => said.contains("Library") and not said.contains("boiler trip"))
+      .join(" | ")
   })
 
   expect about_its_meter == [
@@ -62,8 +67,9 @@ test "the summary speaks of a building only if it's cold by itself or silent" {
     "",
     "",
     "Library is 9.4° colder than it should be",
-    "",
+    "Library read colder than it should, and the trip may be hiding that",
     "There’s been no reading from Library for 1 min",
+    "",
   ]
 }
 
@@ -76,8 +82,10 @@ test "a trace comes to the right conclusion in each state" {
     "Library read 79.4° at 00:15 | The reading agrees. No van is needed.",
     "Library read 83.0° at 00:16 | It’s 3.6° warmer than that. The meter may be out.",
     "Library read 70.0° at 00:17 | It’s 9.4° colder than that. Send the van.",
-    "Library read 49.6° at 00:18 | The trip explains it. No van is needed.",
+    "Library read 49.6° at 00:18 | Library read colder than it should, and the trip may be hiding "
+      + "that. Send the van.",
     "Library last read 49.6° at 00:18 | The meter has been silent for 1 min, so there’s no verdict.",
+    "Library read 49.6° at 00:20 | The trip explains it. No van is needed.",
   ]
 }
 
@@ -87,7 +95,9 @@ test "a caller gets the right answer in each state" {
     "Their meter showed no lack of heat.",
     "Their meter showed no lack of heat.",
     "What left at 23:59 didn’t explain it. A job for the van.",
-    "Their water left at 00:00, in the trip. It would pass.",
+    "Their meter had read colder than it should, and the trip may have been hiding that. "
+      + "A job for the van.",
     "Their meter was silent, so the board couldn’t say.",
+    "Their water left at 00:02, in the trip. It would pass.",
   ]
 }
