@@ -74,3 +74,26 @@ test "a silence ends a call, even in a trip" with Day = stuck_library_misses_a_m
   scrub_to(tab, 20, 48)
   expect tab.texts(css("#line-library .verdict, .van")) == ["Cool from trip"]
 }
+
+// It should be at 81.9°.
+fn library_at_noon(temperature: Int) -> List<Entry> {
+  var entries = invented_day()
+  entries[at(12, 0)].readings[:library] = temperature
+  entries
+}
+
+test "a meter that reads high holds back the all-clear"
+    with Day = Days { waiting: [1_200, 850, 849].map(library_at_noon) } {
+  set_time_limit(120s)
+  shown = css(".advice > *, #line-library .verdict")
+  no_trip = "There’s no boiler trip in the pipes."
+  for excess in ["38.1°", "3.1°"] {
+    expect open_at(12, 0).texts(shown) == [
+      "No reporting meter calls for the van.",
+      "{no_trip} Library reads {excess} warmer than it should, so its meter may be out.",
+      "Reads high",
+    ]
+  }
+
+  expect open_at(12, 0).texts(shown) == ["No building needs the van.", no_trip, "As expected"]
+}
