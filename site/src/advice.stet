@@ -3,7 +3,9 @@ import ./board { Board, Line }
 import ./clock
 import ./log { Log }
 import ./meters { is_called_for }
+import ./water
 import ./words { degrees }
+import ./network { Building }
 
 pub fn van_stops(board: Board) -> List<Line> { board.lines.filter(line => line.meter.needs_van()) }
 
@@ -22,8 +24,12 @@ pub proof fn the_van_follows_the_calls(log: Log) {
 pub fn headline(board: Board) -> Text {
   claim result.starts_with("Send the van") == board.lines.any(line => line.meter.needs_van())
   claim (result == "No building needs the van.") == every line in board.lines {
-    line.meter is :reporting(_, _) and not line.meter.needs_van()
+    line.meter is :reporting(_, verdict) and verdict != :too_warm and not line.meter.needs_van()
   }
+
+  claim result.starts_with("Send the van")
+    or result == "No building needs the van."
+    or result == "No reporting meter calls for the van."
 
   stops = van_stops(board)
   if not stops.is_empty() { return "Send the van to {names(stops)}." }
@@ -34,6 +40,14 @@ pub fn headline(board: Board) -> Text {
   }
 
   "No building needs the van."
+}
+
+// The all-clear vouches for every building, so each has to have a fresh reading that bears it out.
+pub proof fn the_all_clear_is_never_false(log: Log, building: Building) {
+  require headline(Board(log)) == "No building needs the van."
+  claim not is_called_for(log, building, log.now())
+  claim log.latest().readings.get(building) is some(measured)
+    and -30 <= measured - water.should_be(log, building.distance, log.now()) <= 30
 }
 
 pub fn details(board: Board) -> List<Text> {

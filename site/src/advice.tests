@@ -1,5 +1,4 @@
 import test_tabs { css }
-import ./network { Building }
 import ./reading_back { open_at, scrub_to }
 import ./samples { from_midnight, steady, tripped }
 
