@@ -3,9 +3,9 @@ import ./board { Board, Line }
 import ./clock
 import ./log { Log }
 import ./meters { is_called_for }
+import ./network { Building }
 import ./water
 import ./words { degrees }
-import ./network { Building }
 
 pub fn van_stops(board: Board) -> List<Line> { board.lines.filter(line => line.meter.needs_van()) }
 
@@ -34,8 +34,8 @@ pub fn headline(board: Board) -> Text {
   stops = van_stops(board)
   if not stops.is_empty() { return "Send the van to {names(stops)}." }
 
-  // An all-clear would vouch for the silent meters too.
-  if board.lines.any(line => line.meter.is_silent()) {
+  // An all-clear would vouch for the meters that are silent or read high too.
+  if board.lines.any(line => line.meter is :silent(_) | :reporting(_, :too_warm)) {
     return "No reporting meter calls for the van."
   }
 
@@ -48,11 +48,17 @@ pub proof fn the_all_clear_is_never_false(log: Log, building: Building) {
   claim not is_called_for(log, building, log.now())
   claim log.latest().readings.get(building) is some(measured)
     and -30 <= measured - water.should_be(log, building.distance, log.now()) <= 30
+
+  spec line = Board(log).line(building)
+  prove line.building == building
+  prove line.meter is :reporting(_, :as_expected | :cooled_by_trip)
+  prove line.meter == meters.meter(log, building, log.now())
 }
 
 pub fn details(board: Board) -> List<Text> {
   board.lines.filter_map(reason_for_van)
     + trip_news(board)
+    + board.lines.filter_map(high_reading)
     + board.lines.filter_map(line => silence(line, board.now))
 }
 
@@ -60,6 +66,12 @@ fn reason_for_van(line: Line) -> Text? {
   if line.meter is :reporting(_, :call_held) { return words.held_call(line.building) }
   :reporting(reading, :cold_by_itself) = line.meter else return none
   "{line.building.title} is {degrees(line.journey.expected - reading.temperature)} colder than it should be."
+}
+
+fn high_reading(line: Line) -> Text? {
+  :reporting(reading, :too_warm) = line.meter else return none
+  excess = degrees(reading.temperature - line.journey.expected)
+  "{line.building.title} reads {excess} warmer than it should, so its meter may be out."
 }
 
 fn silence(line: Line, now: Int) -> Text? {

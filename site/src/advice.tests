@@ -10,6 +10,24 @@ test "every building that needs the van is named, nearest first" {
   expect details(board).has("There’s been no reading from Ropewalk today.")
 }
 
+test "each meter that reads high is named before the silent ones, even when the van is wanted" {
+  var entries = steady(1)
+  for (building, temperature) in [(Building.corn_mill, 900), (:ropewalk, 700), (:library, 830)] {
+    entries[0].readings[building] = temperature
+  }
+
+  // The Library should be at 79.4°, Ropewalk at 79.1° and the Corn Mill at 78.9°.
+  board = Board(from_midnight(entries))
+  expect headline(board) == "Send the van to Ropewalk."
+  expect details(board)[..5] == [
+    "Ropewalk is 9.1° colder than it should be.",
+    "There’s no boiler trip in the pipes.",
+    "Library reads 3.6° warmer than it should, so its meter may be out.",
+    "Corn Mill reads 11.1° warmer than it should, so its meter may be out.",
+    "There’s been no reading from Town Baths today.",
+  ]
+}
+
 test "a trip is in the news from its first minute until it has cleared the far end" {
   day = from_midnight(tripped(5) + steady(150))
 

@@ -51,7 +51,7 @@ test "only a building that's called for is marked for the van, and only a silent
   }
 }
 
-test "the summary speaks of a building only if it's called for or silent" {
+test "the summary speaks of a building only if it's called for, reads high or is silent" {
   tab = open_tab("/")
   (no_van, van) = ("No reporting meter calls for the van.", "Send the van to Library.")
   expect in_each_state(tab, ".advice h2") == [no_van, no_van, no_van, van, van, no_van, no_van]
@@ -65,7 +65,7 @@ test "the summary speaks of a building only if it's called for or silent" {
   expect about_its_meter == [
     "There’s been no reading from Library today",
     "",
-    "",
+    "Library reads 3.6° warmer than it should, so its meter may be out",
     "Library is 9.4° colder than it should be",
     "Library read colder than it should, and the trip may be hiding that",
     "There’s been no reading from Library for 1 min",
