@@ -97,3 +97,32 @@ test "a meter that reads high holds back the all-clear"
 
   expect open_at(12, 0).texts(shown) == ["No building needs the van.", no_trip, "As expected"]
 }
+
+// It reads 80.0° in this minute of the evening before, and then nothing until 01:00.
+fn ropewalk_last_heard(last: Int) -> Days {
+  var entries = invented_day()
+  entries[last].readings[:ropewalk] = 800
+  for minute in at(0, 0)..at(1, 0) { _ = entries[minute].readings.swap_remove(:ropewalk) }
+  Days { waiting: [entries] }
+}
+
+test "a meter that was last heard the evening before shows that reading and its age"
+    with Day = ropewalk_last_heard(at(-1, 50)) {
+  tab = open_at(0, 20)
+  expect tab.texts(css("#line-ropewalk .measured, #line-ropewalk .verdict"))
+    == ["was 80.0°", "Silent 30 min"]
+  expect tab.has_text(css(".advice p"), "There’s been no reading from Ropewalk for 30 min.")
+  expect events_about(tab, "Ropewalk") == ["00:00 The meter at Ropewalk was already silent."]
+  tab.click("Trace Ropewalk")
+  expect tab.texts(css(".trace h2, .story"))
+    == ["Ropewalk", "This meter has sent nothing today, so there’s no reading to trace."]
+}
+
+test "a meter that was last heard at 23:59 falls silent at midnight"
+    with Day = ropewalk_last_heard(at(-1, 59)) {
+  tab = open_at(0, 0)
+  expect tab.texts(css("#line-ropewalk .verdict")) == ["Silent 1 min"]
+  scrub_to(tab, 1, 0)
+  expect events_about(tab, "Ropewalk")
+    == ["01:00 The meter at Ropewalk came back.", "00:00 The meter at Ropewalk fell silent."]
+}
