@@ -113,10 +113,10 @@ fn had_call(log: Log, building: Building, until: Int) -> Bool {
   false
 }
 
-// The latest of the day's readings, up to and including this minute.
+// The latest reading on record, up to and including this minute.
 fn last_reading(log: Log, building: Building, until: DayMinute) -> Reading? {
   require until <= log.now()
-  spec silent_from = if result is some(last) { last.minute + 1 } else { clock.midnight }
+  spec silent_from = if result is some(last) { last.minute + 1 } else { 0 }
   claim every minute in silent_from..=until { not log.entries[minute].readings.has(building) }
   claim if result is some(last) {
     last.minute <= until and log.entries[last.minute].readings.get(building) == last.temperature
