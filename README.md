@@ -15,14 +15,14 @@ It's a web page with no server, written in Stet. Stet's pages are experimental, 
 
 The spec leaves these open. The invented day meets only the last two.
 
-1. **Should readings from the evening before count?** A meter that was last heard at 23:50 is "Silent all day", with no age and no trace. It could show that reading.
-2. **Should the summary say that a silent meter was last heard cold?** One missed minute calls off the van, as at the Ferry Hotel at 14:50. Saying more might count as judging it.
-3. **May a trace cover the board in a narrow window?** At 1,024 pixels it lies over the readings and statuses until it's closed. It could go below the board, out of sight of its line.
+1. **Should the summary say that a silent meter was last heard cold?** One missed minute calls off the van, as at the Ferry Hotel at 14:50. Saying more might count as judging it.
+2. **May a trace cover the board in a narrow window?** At 1,024 pixels it lies over the readings and statuses until it's closed. It could go below the board, out of sight of its line.
 
 ## What the board says, and when
 
 - **A call for the van outlasts a trip.** A call begins on a fresh reading that's over 3.0° short. It stands while the meter reports and its water left in a trip, whatever it reads. Only a reading of steady water, or a silence, ends it. So a repair made during a trip shows only after it.
 - **The all-clear is given just when every meter reports, none reads high, and the van is wanted nowhere.** The summary names each line that says "Reads high", in the board's order, before the silent meters.
+- **A silent meter shows its last reading on record, and its age,** even from the evening before, though that one has no trace. "Silent all day" means that there's none on record. A meter that's silent at 00:00 "was already silent" if it missed 23:59 too.
 
 ## Using it
 
@@ -58,7 +58,7 @@ The proofs are about the functions that work out the board, a trace and the list
 
 **A silent meter shows its last reading's age, and is never judged.**
 
-- Proved: a meter has a verdict just when it sent a reading in that minute. Otherwise it has the day's latest reading, if any. The list of events never has a fault or a recovery in a minute when that meter was silent. The headline is "No building needs the van." just when every meter is reporting, none reads high and the van is wanted nowhere, and then every building's fresh reading is within 3.0° of what it should be.
+- Proved: a meter has a verdict just when it sent a reading in that minute. Otherwise it has the latest reading on record, if any, and is never called for. The list of events never has a fault or a recovery in a minute when that meter was silent. The headline is "No building needs the van." just when every meter is reporting, none reads high and the van is wanted nowhere, and then every building's fresh reading is within 3.0° of what it should be.
 - Only tested: the age that's shown, and the other wording. Each state of a meter is read back from its line, the map, the summary, its trace and a caller's answer, on a day that's made to reach them all.
 
 **A building that's cold by itself stands out.**

@@ -12,6 +12,7 @@ pub type Happening =
   | ran_cold(Building)
   | no_longer_short(Building)
   | fell_silent(Building)
+  | already_silent(Building)
   | reported_again(Building)
   | called(from: Building, words: Text, answer: Text)
 
@@ -38,6 +39,9 @@ spec fn news(log: Log, building: Building, minute: Int) -> Happening? {
   opaque
   if minute < clock.midnight or minute > log.now() { return none }
   match (state(log, building, minute - 1), state(log, building, minute)) {
+    (_, :silent)
+      if minute == clock.midnight and not log.entries[minute - 1].readings.has(building) =>
+        Happening.already_silent(building)
     (:cold | :warm, :silent) => Happening.fell_silent(building)
     (:silent | :warm, :cold) => Happening.ran_cold(building)
     (:cold, :warm) => Happening.no_longer_short(building)
@@ -51,8 +55,11 @@ spec fn is_true(log: Log, note: Note) -> Bool {
     :tripped => 0 <= note.minute <= log.now() and trips.starts_trip(log, note.minute)
     :steadied(minutes) => 0 < minutes <= note.minute
       and trips.is_logged(log, Trip { start: note.minute - minutes, end: note.minute })
-    :ran_cold(at) | :no_longer_short(at) | :fell_silent(at) | :reported_again(at) =>
-      news(log, at, note.minute) == note.happening
+    :ran_cold(at)
+      | :no_longer_short(at)
+      | :fell_silent(at)
+      | :already_silent(at)
+      | :reported_again(at) => news(log, at, note.minute) == note.happening
     :called(from, words, _) => 0 <= note.minute <= log.now()
       and log.entries[note.minute].call == Call { from, words }
   }
@@ -117,7 +124,9 @@ pub proof fn trouble_is_always_listed(log: Log, building: Building, minute: DayM
   require minute <= log.now() and state(log, building, minute) != :warm
   claim any note in notes(log) {
     note.minute <= minute
-      and (note.happening == :ran_cold(building) or note.happening == :fell_silent(building))
+      and (note.happening == :ran_cold(building)
+        or note.happening == :fell_silent(building)
+        or note.happening == :already_silent(building))
   }
 
   if news(log, building, minute) is none { trouble_is_always_listed(log, building, minute - 1) }
@@ -186,6 +195,7 @@ fn meter_notes(log: Log, building: Building) -> List<Note> {
   for minute in clock.midnight..=log.now() {
     // `earlier` is how the meter stood a minute ago, which is what `news` compares with.
     invariant shows(earlier, state(log, building, minute - 1))
+    invariant (earlier is none) == (minute == clock.midnight)
     invariant every before in 0..minute {
       if news(log, building, before) is some(happening) {
         found.has(Note { minute: before, happening })
@@ -208,7 +218,11 @@ fn meter_notes(log: Log, building: Building) -> List<Note> {
 // At midnight, there's no earlier meter to compare with.
 fn change(building: Building, earlier: Meter?, later: Meter) -> Happening? {
   // A cold building whose meter drops out must not be written down as mended.
-  claim if later.is_silent() { result is none | some(:fell_silent(_)) }
+  claim if later.is_silent() { result is none | some(:fell_silent(_) | :already_silent(_)) }
+
+  if earlier is none and later is :silent(last) and last?.minute != clock.midnight - 1 {
+    return Happening.already_silent(building)
+  }
 
   was_silent = earlier?.is_silent() else false
   was_cold = earlier?.needs_van() else false
@@ -225,6 +239,7 @@ pub fn Happening.building(self) -> Building? {
     :ran_cold(at)
       | :no_longer_short(at)
       | :fell_silent(at)
+      | :already_silent(at)
       | :reported_again(at)
       | :called(at, _, _) => at
   }
@@ -237,6 +252,7 @@ pub fn Happening.sentence(self) -> Text {
     :ran_cold(building) => "{building.title} read colder than it should."
     :no_longer_short(building) => "{building.title} no longer read colder than it should."
     :fell_silent(building) => "The meter at {building.title} fell silent."
+    :already_silent(building) => "The meter at {building.title} was already silent."
     :reported_again(building) => "The meter at {building.title} came back."
     :called(building, words, _) => "{building.title} called: “{words}”"
   }

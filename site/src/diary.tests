@@ -12,13 +12,13 @@ test "each change between warm, cold and silent is noted once, in the minute tha
       "00:05 The meter at Library came back.",
       "00:03 The meter at Library fell silent.",
       "00:01 Library read colder than it should.",
-    ] + others.map(building => "00:00 The meter at {building.title} fell silent.")
+    ] + others.map(building => "00:00 The meter at {building.title} was already silent.")
 }
 
 test "a meter that's already cold or silent at midnight is noted then" {
   listed = notes(from_midnight(library_reads(700) + library_reads(700)))
   expect listed.has(Note { minute: clock.midnight, happening: :ran_cold(:library) })
-  expect listed.has(Note { minute: clock.midnight, happening: :fell_silent(:ropewalk) })
+  expect listed.has(Note { minute: clock.midnight, happening: :already_silent(:ropewalk) })
 }
 
 test "a building isn't said to have warmed up when a trip brings its water down to its reading" {

@@ -11,7 +11,8 @@ pub const tolerance = 30
 // that's stuck cold may be as warm as a trip's water.
 pub type Verdict = as_expected | cooled_by_trip | cold_by_itself | call_held | too_warm
 
-pub data Reading { minute: DayMinute, temperature: Tenths }
+// A silent meter's last reading may be from the evening before.
+pub data Reading { minute: Int, temperature: Tenths }
 
 // Only a meter that's reporting has room for a verdict.
 pub type Meter = reporting(reading: Reading, verdict: Verdict) | silent(last: Reading?)
@@ -122,7 +123,7 @@ fn last_reading(log: Log, building: Building, until: DayMinute) -> Reading? {
     last.minute <= until and log.entries[last.minute].readings.get(building) == last.temperature
   }
 
-  for minute in reverse clock.midnight..=until {
+  for minute in reverse 0..=until {
     if log.entries[minute].readings.get(building) is some(temperature) {
       return Reading { minute, temperature }
     }

@@ -45,3 +45,9 @@ test "a silent meter keeps its last reading and loses its verdict" {
 }
 
 expect library_after(steady(30)) == :silent(none)
+
+test "a reading from any minute of the evening before is kept, and is never judged" {
+  minute = each(0, 100, clock.midnight - 1)
+  log = Log(steady(minute) + library_reads(400) + steady(clock.midnight + 30 - minute))
+  expect meter(log, :library, log.now()) == :silent(Reading { minute, temperature: 400 })
+}

@@ -22,9 +22,12 @@ pub data Trace {
   stops: List<Stop>,
 }
 
-// Traces a building's latest reading, however old. It's none if the meter has sent nothing today.
+// Traces a building's latest reading. It's none if the meter has sent nothing today.
 pub fn latest(log: Log, building: Building) -> Trace? {
-  claim (result is none) == (meters.meter(log, building, log.now()).latest() is none)
+  claim (result is not none)
+    == (meters.meter(log, building, log.now()).latest() is some(last)
+      and last.minute >= clock.midnight)
+
   claim (result is none)
     == every minute in clock.midnight..=log.now() { not log.entries[minute].readings.has(building) }
 
@@ -65,6 +68,9 @@ pub fn latest(log: Log, building: Building) -> Trace? {
 
   meter = meters.meter(log, building, log.now())
   reading = try meter.latest()
+
+  // The water that was read the evening before may have left before the log begins.
+  if reading.minute < clock.midnight { return none }
   journey = water.journey(log, building.distance, reading.minute)
   var stops = List<Stop>()
   for passed in network.route(building) {
