@@ -53,3 +53,21 @@ test "the page sums up the board, and gives no all-clear while a meter is silent
   scrub_to(tab, 15, 10)
   expect tab.texts(css(".advice h2")) == ["No reporting meter calls for the van."]
 }
+
+test "the summary and a caller's answer recall that the silent hotel was cold" with test_tabs {
+  tab = open_at(15, 10)
+  history = "Its last reading, at 14:49, was 11.1° colder than it should have been."
+  expect tab.texts(css(".advice > *, #line-ferry_hotel .verdict, .van")) == [
+    "No reporting meter calls for the van.",
+    "There’s no boiler trip in the pipes. There’s been no reading from Ferry Hotel for 21 min. "
+      + history,
+    "Silent 21 min",
+  ]
+  expect tab.texts(css(".diary .call small"))[0]
+    == "Their meter was silent, so the board couldn’t say. {history}"
+  tab.click("Trace Ferry Hotel")
+  expect tab.texts(css(".story strong"))
+    == ["The meter has been silent for 21 min, so there’s no verdict."]
+  scrub_to(tab, 7, 50)
+  expect tab.texts(css(".advice p"))[0].ends_with("no reading from Almshouses for 2 h 43 min.")
+}
