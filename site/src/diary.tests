@@ -1,3 +1,5 @@
+import ./advice
+import ./board { Board }
 import ./samples { from_midnight, library_reads, steady, tripped }
 
 test "each change between warm, cold and silent is noted once, in the minute that it happens" {
@@ -77,4 +79,29 @@ test "whatever happens from one minute to the next, the figures bear out the lis
     said = if note.happening is :called(_, _, reply) { reply } else { note.happening.sentence() }
     expect bears_out(said, before, now)
   }
+}
+
+test "a silent meter's last reading is recalled just when it's today's, and was short at the time" {
+  (is_in_trip, short_by, silent_for) = (each(false, true), each(-40, 30, 31), each(1, 40))
+  heard_at = clock.midnight + each(-1, 0, 50)
+  var entries =
+    steady(heard_at - 18) + (if is_in_trip { tripped(1) } else { steady(1) }) + steady(16)
+
+  // The reading before the last is cold too, so that in a trip, its call is held.
+  entries += library_reads(300) + library_reads((if is_in_trip { 496 } else { 794 }) - short_by)
+  entries += steady(silent_for) + library_reads(794)
+  called_at = heard_at + silent_for
+  entries[called_at].call = Call { from: :library, words: "Well?" }
+  log = Log(entries)
+
+  history = if short_by == 31 and heard_at >= clock.midnight {
+    " Its last reading, at {clock.text(heard_at)}, was 3.1° colder than it should have been."
+  } else {
+    ""
+  }
+
+  summary = advice.details(Board(log.until(called_at)))
+  expect summary.has("There’s been no reading from Library for {silent_for} min.{history}")
+  reply = "Their meter was silent, so the board couldn’t say.{history}"
+  expect notes(log).has(Note { minute: called_at, happening: :called(:library, "Well?", reply) })
 }
