@@ -13,16 +13,16 @@ It's a web page with no server, written in Stet. Stet's pages are experimental, 
 
 ## Questions for the owner
 
-The spec leaves these open. The invented day meets only the last two.
+The spec leaves this open.
 
-1. **Should the summary say that a silent meter was last heard cold?** One missed minute calls off the van, as at the Ferry Hotel at 14:50. Saying more might count as judging it.
-2. **May a trace cover the board in a narrow window?** At 1,024 pixels it lies over the readings and statuses until it's closed. It could go below the board, out of sight of its line.
+1. **May a trace cover the board in a narrow window?** At 1,024 pixels it lies over the readings and statuses until it's closed. It could go below the board, out of sight of its line.
 
 ## What the board says, and when
 
 - **A call for the van outlasts a trip.** A call begins on a fresh reading that's over 3.0° short. It stands while the meter reports and its water left in a trip, whatever it reads. Only a reading of steady water, or a silence, ends it. So a repair made during a trip shows only after it.
 - **The all-clear is given just when every meter reports, none reads high, and the van is wanted nowhere.** The summary names each line that says "Reads high", in the board's order, before the silent meters.
 - **A silent meter shows its last reading on record, and its age,** even from the evening before, though that one has no trace. "Silent all day" means that there's none on record. A meter that's silent at 00:00 "was already silent" if it missed 23:59 too.
+- **A silent meter that was last heard cold is remembered.** If its last reading is today's, and was over 3.0° short in its own minute, the summary and a caller's answer say when and by how much. That's history and not a verdict, so the line, map, trace and headline ignore it.
 
 ## Using it
 
@@ -58,8 +58,8 @@ The proofs are about the functions that work out the board, a trace and the list
 
 **A silent meter shows its last reading's age, and is never judged.**
 
-- Proved: a meter has a verdict just when it sent a reading in that minute. Otherwise it has the latest reading on record, if any, and is never called for. The list of events never has a fault or a recovery in a minute when that meter was silent. The headline is "No building needs the van." just when every meter is reporting, none reads high and the van is wanted nowhere, and then every building's fresh reading is within 3.0° of what it should be.
-- Only tested: the age that's shown, and the other wording. Each state of a meter is read back from its line, the map, the summary, its trace and a caller's answer, on a day that's made to reach them all.
+- Proved: a meter has a verdict just when it sent a reading in that minute. Otherwise it has the latest reading on record, if any, and is never called for. That reading is found to have been short just when it's today's and was over 3.0° short in its own minute. The list of events never has a fault or a recovery in a minute when that meter was silent. The headline is "No building needs the van." just when every meter is reporting, none reads high and the van is wanted nowhere, and then every building's fresh reading is within 3.0° of what it should be.
+- Only tested: the age that's shown, that the summary and the answer pass on a short last reading, and the other wording. Each state of a meter is read back from its line, the map, the summary, its trace and a caller's answer, on a day that's made to reach them all.
 
 **A building that's cold by itself stands out.**
 

@@ -77,7 +77,8 @@ fn high_reading(line: Line) -> Text? {
 fn silence(line: Line, now: Int) -> Text? {
   :silent(last) = line.meter else return none
   length = if last is some(reading) { "for {clock.span(now - reading.minute)}" } else { "today" }
-  "There’s been no reading from {line.building.title} {length}."
+  said = "There’s been no reading from {line.building.title} {length}."
+  words.with_history(said, line.last_shortfall)
 }
 
 fn trip_news(board: Board) -> List<Text> {

@@ -1,12 +1,18 @@
 // The arrivals board for the latest minute of a log.
 import ./clock { DayMinute }
 import ./log { Log }
-import ./meters { Meter }
+import ./meters { Meter, Shortfall }
 import ./network { Building, Distance }
 import ./trips { Arrival, Slug, Trip }
 import ./water { Journey }
 
-pub data Line { key building: Building, journey: Journey, meter: Meter, arrival: Arrival? }
+pub data Line {
+  key building: Building,
+  journey: Journey,
+  meter: Meter,
+  last_shortfall: Shortfall?,
+  arrival: Arrival?,
+}
 
 // How far the water that left on the hour has got.
 pub data HourMark { key left: Int, distance: Int }
@@ -51,10 +57,12 @@ fn line_for(log: Log, building: Building, found: [Trip]) -> Line {
   claim result.building == building
   claim result.meter.needs_van() == meters.is_called_for(log, building, log.now())
 
+  meter = meters.meter(log, building, log.now())
   Line {
     building,
     journey: water.journey(log, building.distance, log.now()),
-    meter: meters.meter(log, building, log.now()),
+    meter,
+    last_shortfall: meter.last_shortfall(log, building),
     arrival: trips.next_arrival(log, found, building.distance),
   }
 }

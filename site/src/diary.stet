@@ -5,6 +5,7 @@ import ./meters { Meter }
 import ./network { Building }
 import ./trips { Trip }
 import ./water
+import ./words { with_history }
 
 pub type Happening =
   | tripped
@@ -174,8 +175,12 @@ fn call_notes(log: Log) -> List<Note> {
 fn answer(log: Log, building: Building, minute: DayMinute) -> Text {
   departure = water.departure(log, building.distance, minute)
   left = clock.text(departure)
-  match meters.meter(log, building, minute) {
-    :silent(_) => "Their meter was silent, so the board couldn’t say."
+  meter = meters.meter(log, building, minute)
+  match meter {
+    :silent(_) => with_history(
+      "Their meter was silent, so the board couldn’t say.",
+      meter.last_shortfall(log, building),
+    )
     :reporting(_, :cold_by_itself) => "What left at {left} didn’t explain it. A job for the van."
     :reporting(_, :call_held) =>
       "Their meter had read colder than it should, and the trip may have been hiding that. "

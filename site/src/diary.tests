@@ -58,14 +58,18 @@ fn bears_out(said: Str, before: Scene, now: Scene) -> Bool {
       before.is_short() and is_heard and not now.is_short() and not is_held
     "The meter at Library fell silent." => not is_heard
     "The meter at Library came back." => before.reading is none and is_heard
-    "Their meter was silent, so the board couldn’t say." => not is_heard
+    "Their meter was silent, so the board couldn’t say." => not is_heard and not before.is_short()
     "Their water left at 00:01, in the trip. It would pass." =>
       now.is_in_trip and is_heard and not now.is_short() and not is_held
     "Their meter had read colder than it should, and the trip may have been hiding that. A job for the van." =>
       is_held
     "What left at 00:01 didn’t explain it. A job for the van." => now.is_short()
     "Their meter showed no lack of heat." => now.reading is some(reading) and reading >= 764
-    else => false
+    else => said.starts_with(
+      "Their meter was silent, so the board couldn’t say. Its last reading, at 00:18,"
+    )
+      and not is_heard
+      and before.is_short()
   }
 }
 

@@ -143,6 +143,28 @@ pub fn Meter.latest(self) -> Reading? {
   }
 }
 
+// How far a reading was below what it should have been in its own minute.
+pub data Shortfall { minute: DayMinute, amount: Tenths }
+
+// What a silent meter's last reading lacked, if it's today's and was short. This is history, and
+// has no bearing on the van.
+pub fn Meter.last_shortfall(self, log: Log, building: Building) -> Shortfall? {
+  require if self is :silent(some(last)) { last.minute <= log.now() }
+  claim match self {
+    :silent(some(last)) if last.minute >= clock.midnight => {
+      lack = water.should_be(log, building.distance, last.minute) - last.temperature
+      (result is not none) == (lack > 30)
+        and if result is some(found) { found.minute == last.minute and found.amount == lack }
+    }
+    else => result is none
+  }
+
+  :silent(some(last)) = self else return none
+  minute = try DayMinute.of(last.minute)
+  amount = water.journey(log, building.distance, minute).expected - last.temperature
+  if amount > tolerance { Shortfall { minute, amount } } else { none }
+}
+
 // The van is never turned back on the word of a trip's water, whatever the meter makes of it.
 pub proof fn a_trip_never_ends_a_call(log: Log, building: Building, minute: DayMinute) {
   require clock.midnight < minute <= log.now() and meter(log, building, minute - 1).needs_van()

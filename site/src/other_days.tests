@@ -70,7 +70,7 @@ test "a silence ends a call, even in a trip" with Day = stuck_library_misses_a_m
   expect tab.texts(css("#line-library .verdict, .van")) == ["Silent 1 min"]
 
   // Its last reading was 49.9°, against 49.5°.
-  expect not tab.screen().contains("Its last reading")
+  expect not tab.screen().contains("Its last reading, at 20:")
   scrub_to(tab, 20, 48)
   expect tab.texts(css("#line-library .verdict, .van")) == ["Cool from trip"]
 }

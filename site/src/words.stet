@@ -1,7 +1,7 @@
 // How figures and verdicts are put into words, wherever on the page they appear.
 import ./clock
 import ./log { Tenths }
-import ./meters { Meter, Verdict }
+import ./meters { Meter, Shortfall, Verdict }
 import ./network { Building }
 
 pub fn degrees(tenths: Tenths) -> Text {
@@ -30,4 +30,11 @@ table verdict_label(verdict: Verdict) -> Str {
 
 pub fn held_call(building: Building) -> Text {
   "{building.title} read colder than it should, and the trip may be hiding that."
+}
+
+// What's said of a silence, and then of the short reading before it, if there was one.
+pub fn with_history(silence: Str, last_shortfall: Shortfall?) -> Text {
+  last = last_shortfall else return silence
+  "{silence} Its last reading, at {clock.text(last.minute)}, was {degrees(last.amount)} colder "
+    + "than it should have been."
 }
