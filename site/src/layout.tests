@@ -1,7 +1,13 @@
 // Where the board and a trace lie, in windows of each size.
-import test_tabs { css, open_tab }
+import test_tabs { BrowserTab, css, open_blank_tab, open_tab, wait }
 
 with test_tabs
+
+// A page scrolls by whole pixels, so an edge may be a fraction of one outside.
+fn is_in_view(tab: BrowserTab, selector: Str, window_height: Int) -> Bool {
+  box = tab.bounding_box(css(selector))
+  box.y > -1.0 and box.y + box.height < F64(window_height) + 1.0
+}
 
 test "at 1,024 pixels, a trace leaves its line's status in sight" {
   set_time_limit(120s)
@@ -11,4 +17,44 @@ test "at 1,024 pixels, a trace leaves its line's status in sight" {
   status = tab.bounding_box(css("#line-heron_court .verdict"))
   expect not tab.bounding_box(css(".trace")).overlaps(status)
   expect status.y >= 0.0 and status.y + status.height <= 768.0
+}
+
+fn expect_one_row_each(tab: BrowserTab) {
+  rows = tab.bounding_boxes(css(".board tbody tr"))
+  expect rows.size == 16 and rows.all(row => row.height < 40.0)
+  for column in ["name", "left", "expected", "measured", "trip", "verdict"] {
+    expect tab.bounding_boxes(css("td.{column}")).map(cell => cell.y) == rows.map(row => row.y)
+  }
+
+  expect not tab.overflows_horizontally(css("html, .board, .board td:not(.pipe)"))
+}
+
+test "from 800 pixels up, each line is one row, and its trace comes into view and covers nothing" {
+  set_time_limit(120s)
+
+  // These take in both sides of each width at which the layout changes.
+  width = each(800, 820, 999, 1000, 1024, 1256, 1257, 1440)
+  tab = open_tab("/?at=07:00")
+  tab.resize(width, 640)
+  expect_one_row_each(tab)
+  for name in ["Heron Court", "Town Baths", "Observatory"] {
+    tab.click("Trace {name}")
+    wait(1s)
+    expect tab.has_text(css(".trace h2"), name) and is_in_view(tab, ".trace", 640)
+    trace = tab.bounding_box(css(".trace"))
+    others = tab.bounding_boxes(css(".masthead, .timeline, .advice, .board td, .footnote, .map"))
+    expect not others.any(other => other.overlaps(trace))
+    expect_one_row_each(tab)
+  }
+
+  tab.click("Close the trace")
+  expect is_in_view(tab, "#trace-observatory", 640) and tab.count(css("td.pipe")) == 16
+}
+
+test "a link to a trace opens with its story in view" {
+  set_time_limit(120s)
+  tab = open_blank_tab()
+  tab.resize(each(390, 820, 1024, 1440), 640)
+  tab.visit("/?at=07:00&trace=heron_court")
+  expect is_in_view(tab, ".trace h2", 640) and is_in_view(tab, ".story", 640)
 }
