@@ -11,18 +11,13 @@ It's a web page with no server, written in Stet. Stet's pages are experimental, 
     stet prove             # proves the claims
     stet release           # writes the site to site/dist
 
-## Questions for the owner
-
-The spec leaves this open.
-
-1. **May a trace cover the board in a narrow window?** At 1,024 pixels it lies over the readings and statuses until it's closed. It could go below the board, out of sight of its line.
-
 ## What the board says, and when
 
 - **A call for the van outlasts a trip.** A call begins on a fresh reading that's over 3.0° short. It stands while the meter reports and its water left in a trip, whatever it reads. Only a reading of steady water, or a silence, ends it. So a repair made during a trip shows only after it.
 - **The all-clear is given just when every meter reports, none reads high, and the van is wanted nowhere.** The summary names each line that says "Reads high", in the board's order, before the silent meters.
 - **A silent meter shows its last reading on record, and its age,** even from the evening before, though that one has no trace. "Silent all day" means that there's none on record. A meter that's silent at 00:00 "was already silent" if it missed 23:59 too.
 - **A silent meter that was last heard cold is remembered.** If its last reading is today's, and was over 3.0° short in its own minute, the summary and a caller's answer say when and by how much. That's history and not a verdict, so the line, map, trace and headline ignore it.
+- **From 800 pixels up, a trace covers nothing, and each line is one row.** The trace goes below the board, or from 1,000 pixels beside it, where "Water on its way" makes room for it up to 1,256. Choosing a line brings its trace into view. Under 800, it lies over the foot of the window.
 
 ## Using it
 
@@ -80,6 +75,8 @@ The proofs are about the functions that work out the board, a trace and the list
 
 - Proved: each event happened in its minute, and the latest comes first. The list has every start and end of a trip, every call today, and every minute in which a meter went between silent, called for and neither. One that's silent or short at 00:00 is listed then.
 - Only tested: the wording, the answers to callers, and that nothing is listed twice. What's said of a meter or to a caller is checked against the figures, in and out of a trip.
+
+**A trace covers nothing.** This is only tested, at 07:00 and eight widths from 800 to 1,440 pixels.
 
 **The replay keeps its pace.** This is only tested: it plays at the chosen speed at 4 or 120 frames a second, and a hidden tab doesn't leap ahead.
 

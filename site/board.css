@@ -68,8 +68,23 @@
   .board .left small { display: none }
 }
 
+/* A narrow board is set tighter, to leave room for its pipes or for a trace. */
+@media (50rem <= width <= 78.5rem) {
+  .board table { font-size: 0.875rem }
+  .hour-labels { font-size: 0.6rem }
+  .board tr :is(th, td):nth-child(2) { padding-right: 0.9rem }
+  .board tr :is(th, td):nth-child(n + 3) { padding-inline: 0 0.5rem }
+  .board tr :is(th, td):nth-child(6) { padding-left: 0.5rem }
+  .board th:nth-child(1) { width: 7.75rem }
+  .board th:nth-child(3) { width: 4rem }
+  .board th:nth-child(4) { width: 4.5rem }
+  .board th:nth-child(5) { width: 4.5rem }
+  .board th:nth-child(6) { width: 10rem }
+  .board th:nth-child(7) { width: 7.75rem }
+}
+
 /* On a phone, a line folds in two, and its pipe runs underneath. */
-@media (max-width: 56rem) {
+@media (width < 50rem) {
   .board :is(table, thead, tbody) { display: block }
   .board tr {
     display: grid;

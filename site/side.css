@@ -84,12 +84,23 @@ aside text {
 .diary .call span { font-weight: 700 }
 .diary small { display: block; font-weight: 400 }
 
-/* With no room beside the board, the trace rises over the foot of the window. */
+/* With no room beside the board, the panels go below it. */
 @media (max-width: 78.5rem) {
   aside {
     grid-template-columns: repeat(auto-fit, minmax(min(100%, 20rem), 1fr));
     column-gap: 2.25rem;
   }
+}
+
+/* A trace is for comparing with the board, so where it can, it goes beside it in place of the pipes. */
+@media (62.5rem <= width <= 78.5rem) {
+  .desk:has(.trace) { grid-template-columns: minmax(38.5rem, 2fr) 1fr; column-gap: 1.25rem }
+  .desk:has(.trace) .board :is(th, td):nth-child(2) { display: none }
+  .desk .advice { min-height: 5.5rem }
+}
+
+/* On a phone, it rises over the foot of the window. */
+@media (width < 50rem) {
   .trace {
     position: fixed;
     z-index: 10;

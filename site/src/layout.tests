@@ -51,6 +51,20 @@ test "from 800 pixels up, each line is one row, and its trace comes into view an
   expect is_in_view(tab, "#trace-observatory", 640) and tab.count(css("td.pipe")) == 16
 }
 
+test "a trace below the board comes into view from an event, one of its stops or a key" {
+  set_time_limit(120s)
+  tab = open_tab("/?at=23:00")
+  tab.resize(820, 640)
+  for target in [css(".diary b", text: "07:00"), css(".stops b", text: "05:28")] {
+    tab.click(target)
+    wait(1s)
+    expect is_in_view(tab, ".trace", 640)
+  }
+
+  for key in ["escape", "j"] { tab.press(key) }
+  expect is_in_view(tab, ".trace", 640)
+}
+
 test "a link to a trace opens with its story in view" {
   set_time_limit(120s)
   tab = open_blank_tab()

@@ -58,7 +58,10 @@ pub fn jump(minute: Int, building: Building?) {
 
   go_to(minute)
   @traced = building
-  if building is not none { Window.focus("trace-heading") }
+  if building is not none {
+    Window.scroll_into_view("trace")
+    Window.focus("trace-heading")
+  }
 }
 
 pub fn toggle_trace(building: Building) {
@@ -106,6 +109,11 @@ task write_address {
   // Browsers limit how often an address may change, so wait for a scrub to settle.
   await sleep(200ms)
   router.replace(address(@now, @traced))
+}
+
+// A link's trace may be below the board. Going only as far as its story leaves a wide window alone.
+task show_linked_trace {
+  if @traced is not none { Window.scroll_into_view("story") }
 }
 
 task follow_history {

@@ -11,7 +11,7 @@ import ./words { degrees }
 pub view TracePanel(log: Log, building: Building, on.close) {
   live found = tracing.latest(log, building)
 
-  <section class="trace" aria-label="Trace">
+  <section id="trace" class="trace" aria-label="Trace">
     <header>
       <h2 id="trace-heading" tabindex="-1">
         {building.title}
@@ -27,14 +27,16 @@ pub view TracePanel(log: Log, building: Building, on.close) {
       </button>
     </header>
     if @found is some(shown) {
-      <p class="story">
+      <p id="story" class="story">
         "{shown.story()} "
         <strong class.cold={shown.meter.needs_van()}>{shown.conclusion(log.now())}</strong>
       </p>
       <TraceChart log={log} shown={shown} on.pick={replay.jump(value, building)}/>
       <CallingPoints shown={shown}/>
     } else {
-      <p class="story">"This meter has sent nothing today, so there’s no reading to trace."</p>
+      <p id="story" class="story">
+        "This meter has sent nothing today, so there’s no reading to trace."
+      </p>
     }
   </section>
 }
