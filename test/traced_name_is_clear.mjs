@@ -33,4 +33,9 @@ async function check(tab, width, building) {
   assert.match(ink, /^#{3}\.{6,}#/, `No clear gap for ${building} at ${width} wide: ${ink}`);
 }
 
-await withTab(tab => check(tab, 390, "heron_court"));
+await withTab(async tab => {
+  for (const width of [360, 390, 799, 800, 1024, 1440]) {
+    // The school's line is blue.
+    for (const building of ["heron_court", "hill_school"]) await check(tab, width, building);
+  }
+});
