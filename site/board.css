@@ -89,7 +89,7 @@
   .board tr {
     display: grid;
     grid-template-columns: 1fr 3.75rem 4.5rem 4rem;
-    padding: 0.35rem 0.4rem;
+    padding: 0.35rem 0.4rem 0.35rem 0.625rem;
     border-bottom: 1px solid var(--border);
   }
   .board thead tr { border-bottom: 2px solid var(--foreground) }
@@ -105,6 +105,8 @@
     box-shadow: none;
   }
   .board tr th:is(:nth-child(2), :nth-child(n + 6)) { display: none }
+  /* The name's cell reaches to the line's edge, which is where a traced line's bar goes. */
+  .board tr td.name:first-child { margin-left: -0.625rem; padding-left: 0.625rem }
   .board .trip { grid-area: 2 / 1 / 3 / 3; font-size: 0.82rem }
   .board .verdict { grid-area: 2 / 3 / 3 / 5; text-align: end; font-size: 0.82rem }
   .board .pipe { grid-area: 3 / 1 / 4 / 5; margin: 0.5rem 6px 0.4rem 0 }

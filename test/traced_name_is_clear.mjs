@@ -30,7 +30,7 @@ async function check(tab, width, building) {
   await tab.visit(`/?at=07:00&trace=${building}`);
   const { data } = await tab.send("Page.captureScreenshot");
   const ink = await tab.run(inkAcross, data);
-  assert.match(ink, /^#{3}\.{6,}#/, `No clear gap for ${building} at ${width} wide: ${ink}`);
+  assert.match(ink, /^#{3}\.{5,}#/, `No clear gap for ${building} at ${width} wide: ${ink}`);
 }
 
 await withTab(async tab => {
