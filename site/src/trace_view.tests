@@ -61,6 +61,17 @@ test "a departure on the stroke of midnight is today's" {
   expect time(tab) == "00:00"
 }
 
+test "the story says yesterday just for a departure before midnight" {
+  (moment, departure) = each(
+    ("00:30&trace=fell_view", "21:19 yesterday, at 82.9°."),
+    ("00:30&trace=town_baths", "00:15, at"),
+    ("00:14&trace=town_baths", "23:59 yesterday, at"),
+    ("00:15&trace=town_baths", "00:00, at"),
+  )
+  story = open_tab("/?at={moment}").texts(css(".story"))[0]
+  expect story.starts_with("This water left the plant at {departure}")
+}
+
 test "only the traced building is marked as traced, on the board and on the map" {
   tab = open_tab("/?trace=library")
   expect tab.texts(css(".board [aria-expanded=true], .station.traced")) == ["Library", "Library"]

@@ -101,7 +101,8 @@ fn sample(log: Log, left: Int, building: Building, minute: Int) -> Sample {
 
 // Where the water came from, as the operator might tell a caller.
 pub fn Trace.story(self) -> Text {
-  "This water left the plant at {clock.text(@journey.left)}{circumstance(@boiler)} at "
+  day = if @journey.left < clock.midnight { " yesterday" } else { "" }
+  "This water left the plant at {clock.text(@journey.left)}{day}{circumstance(@boiler)} at "
     + "{degrees(@journey.left_at)}. After {clock.span(@journey.minutes())} in the pipes, it "
     + "should have arrived at {degrees(@journey.expected)}."
 }
