@@ -18,6 +18,7 @@ It's a web page with no server, written in Stet. Stet's pages are experimental, 
 - **A silent meter shows its last reading on record, and its age,** even from the evening before, though that one has no trace. "Silent all day" means that there's none on record. A meter that's silent at 00:00 "was already silent" if it missed 23:59 too.
 - **A silent meter that was last heard cold is remembered.** If its last reading is today's, and was over 3.0° short in its own minute, the summary and a caller's answer say when and by how much. That's history and not a verdict, so the line, map, trace and headline ignore it.
 - **From 800 pixels up, a trace covers nothing, and each line is one row.** The trace goes below the board, or from 1,000 pixels beside it, where "Water on its way" makes room for it up to 1,256. Choosing a line brings its trace into view. Under 800, it lies over the foot of the window.
+- **Both halves of a trace's chart have the same scale,** from 35° to 90°, which stretches to take in anything outside that.
 
 ## Using it
 

@@ -39,8 +39,9 @@ aside text {
 .station.van .dot { stroke: var(--cold) }
 
 .trace-chart { display: block; width: 100%; margin-bottom: 0.5rem; cursor: crosshair }
-.trace-chart .grid { stroke: var(--border) }
+.trace-chart .grid, .temperatures line { stroke: var(--border) }
 .trace-chart .tick { text-anchor: middle; font-size: 10px }
+.temperatures text { text-anchor: end; dominant-baseline: central }
 .trace-chart .expected { stroke: var(--faint); stroke-width: 6 }
 .crossing { fill: var(--foreground); stroke: var(--foreground) }
 .crossing line { stroke-dasharray: 3 3 }

@@ -98,6 +98,20 @@ test "a meter that reads high holds back the all-clear"
   expect open_at(12, 0).texts(shown) == ["No building needs the van.", no_trip, "As expected"]
 }
 
+test "the chart's scale stretches, so that a wild reading stays in its own half"
+    with Day = Days { waiting: [1_200, -400].map(library_at_noon) } {
+  set_time_limit(120s)
+
+  // The building's half runs from y = 150 up to 95.
+  for (labels, height) in [("40° 80° 120°", "95"), ("−40° 0° 40° 80°", "150")] {
+    tab = open_at(12, 0)
+    tab.click("Trace Library")
+    expect tab.texts(css(".temperatures text")).join(" ") == "{labels} {labels}"
+    expect tab.attribute(css(".crossing line"), "y2") == height
+    expect tab.count(css(".temperatures text[y='{height}']")) == 1
+  }
+}
+
 // It reads 80.0° in this minute of the evening before, and then nothing until 01:00.
 fn ropewalk_last_heard(last: Int) -> Days {
   var entries = invented_day()

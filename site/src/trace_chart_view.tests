@@ -65,3 +65,17 @@ test "the gray curve has what the board expected in each earlier minute" {
   // At 05:30 the Library had the trip's water, and should have been at 53.6°.
   expect drawn(tab, ".expected", "d").contains("L260 131.4L")
 }
+
+test "each half has temperatures labeled where they fall" {
+  tab = open_at(0, 30)
+  tab.click(each("Trace Fell View", "Trace Town Baths"))
+  for (half, heights) in [(1, ["65", "45", "25"]), (2, ["145", "125", "105"])] {
+    scale = ".temperatures:nth-of-type({half})"
+    expect tab.texts(css("{scale} text")) == ["40°", "60°", "80°"]
+    for i, height in heights {
+      for (tag, attribute) in [("text", "y"), ("line", "y1"), ("line", "y2")] {
+        expect drawn(tab, "{scale} {tag}:nth-of-type({i + 1})", attribute) == height
+      }
+    }
+  }
+}
