@@ -38,6 +38,11 @@ test "a call that begins in a trip is held too" {
     is :reporting(_, :call_held)
 }
 
+test "the evening before isn't judged, so no call is held over from it" {
+  log = Log(tripped(clock.midnight - 1) + library_reads(300) + library_reads(496))
+  expect meter(log, :library, clock.midnight) is :reporting(_, :cooled_by_trip)
+}
+
 test "a silent meter keeps its last reading and loses its verdict" {
   temperature = each(400, 794)
   expect library_after(library_reads(790) + library_reads(temperature) + steady(each(1, 90)))

@@ -1,7 +1,8 @@
-// The whole page, on days that differ from the invented one in a single meter.
+// The whole page, on days that are made by changing the invented one.
 import test_tabs { BrowserTab, css }
 import ./clock { at }
 import ./log { Call, Entry }
+import ./network { Building }
 import ./reading_back { open_at, scrub_to }
 import ./replay { Day }
 import ./samples { Days }
@@ -139,4 +140,26 @@ test "a meter that was last heard at 23:59 falls silent at midnight"
   scrub_to(tab, 1, 0)
   expect events_about(tab, "Ropewalk")
     == ["01:00 The meter at Ropewalk came back.", "00:00 The meter at Ropewalk fell silent."]
+}
+
+// Every building is short at midnight, in a trip that never ends, and one calls in every minute.
+fn endless_trip() -> Days {
+  var entries = invented_day()
+  for edit entry in entries {
+    entry.boiler = :tripped
+    entry.call = Call { from: :library, words: "Well?" }
+  }
+
+  for building in Building.all { entries[clock.midnight].readings[building] = 300 }
+  Days { waiting: [entries] }
+}
+
+test "a call can be held all day" with Day = endless_trip() {
+  set_time_limit(120s)
+  tab = open_at(23, 59)
+
+  // A silence has ended these two calls. The hotel's began again after its own.
+  expect tab.texts(css("tr:not(.van) td.name")) == ["Almshouses", "Observatory"]
+  answers = tab.texts(css(".diary .call small"))
+  expect answers.size == 1_440 and answers.all(answer => answer.ends_with("A job for the van."))
 }
