@@ -11,6 +11,10 @@ It's a web page with no server, written in Stet. Stet's pages are experimental, 
     stet prove             # proves the claims
     stet release           # writes the site to site/dist
 
+## A question for the owner
+
+**Should a call for the van carry over from the evening before?** The board judges no reading before 00:00, since that water may have left before the log begins. So a building that was short at 23:59, and whose fault a trip hides at 00:00, isn't called for until it reads short again. The invented day has no such trip.
+
 ## What the board says, and when
 
 - **A call for the van outlasts a trip.** A call begins on a fresh reading that's over 3.0° short. It stands while the meter reports and its water left in a trip, whatever it reads. Only a reading of steady water, or a silence, ends it. So a repair made during a trip shows only after it.
@@ -60,7 +64,7 @@ The proofs are about the functions that work out the board, a trace and the list
 **A building that's cold by itself stands out.**
 
 - Proved: the van's list has every building whose fresh reading is over 3.0° short, or that was called for a minute ago and now reads a trip's water, and no other. So only a short reading begins a call, and no reading of a trip's water ends one. The headline begins "Send the van" just when there is a call. What a reading should be follows the model's formula for cooling. No call begins on a reading as warm as the water was on leaving, given a plant at 5° or more. A trip is never blamed for water that left while the boiler was steady.
-- Only tested: the names in the headline, and how it looks. In screenshots at a phone's width and a desk's, light and dark, that building's line and dot are the only blue ones, and every line's words have contrast. The van's calls are also compared with the day's real faults, for every building and minute.
+- Only tested: the names in the headline, what's said of a call that's held through a trip, and how it looks. In screenshots at a phone's width and a desk's, light and dark, that building's line and dot are the only blue ones, and every line's words have contrast. The van's calls are also compared with the day's real faults, for every building and minute.
 
 **A reading traces back to its departure.**
 

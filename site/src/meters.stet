@@ -60,6 +60,7 @@ pub fn meter(log: Log, building: Building, minute: DayMinute) -> Meter {
     == (sent is some(measured) and measured - journey.expected > 30 and not result.needs_van())
   claim if result is :reporting(_, :as_expected) { log.entries[journey.left].boiler == :steady }
 
+  // Only a reading within three degrees is passed as sound.
   claim if result is :reporting(reading, :as_expected | :cooled_by_trip) {
     -30 <= reading.temperature - journey.expected <= 30
   }
