@@ -11,18 +11,29 @@ It's a web page with no server, written in Stet. Stet's pages are experimental, 
     stet prove             # proves the claims
     stet release           # writes the site to site/dist
 
-## A question for the owner
-
-**Should a call for the van carry over from the evening before?** The board judges no reading before 00:00, since that water may have left before the log begins. So a building that was short at 23:59, and whose fault a trip hides at 00:00, isn't called for until it reads short again. The invented day has no such trip.
-
 ## What the board says, and when
 
 - **A call for the van outlasts a trip.** A call begins on a fresh reading that's over 3.0° short. It stands while the meter reports and its water left in a trip, whatever it reads. Only a reading of steady water, or a silence, ends it. So a repair made during a trip shows only after it.
+- **A call doesn't carry over from the evening before.** The board judges no reading before 00:00, since that water may have left before the log begins. So a building that was short at 23:59, and whose fault a trip hides at 00:00, isn't called for until it reads short again. The invented day has no such trip.
 - **The all-clear is given just when every meter reports, none reads high, and the van is wanted nowhere.** The summary names each line that says "Reads high", in the board's order, before the silent meters.
 - **A silent meter shows its last reading on record, and its age,** even from the evening before, though that one has no trace. "Silent all day" means that there's none on record. A meter that's silent at 00:00 "was already silent" if it missed 23:59 too.
 - **A silent meter that was last heard cold is remembered.** If its last reading is today's, and was over 3.0° short in its own minute, the summary and a caller's answer say when and by how much. That's history and not a verdict, so the line, map, trace and headline ignore it.
 - **From 800 pixels up, a trace covers nothing, and each line is one row.** The trace goes below the board, or from 1,000 pixels beside it, where "Water on its way" makes room for it up to 1,256. Choosing a line brings its trace into view. Under 800, it lies over the foot of the window.
 - **Both halves of a trace's chart have the same scale,** from 35° to 90°, which stretches to take in anything outside that.
+
+## What a complaint says
+
+- **It runs from "Cold since" through the clock's minute, and follows the clock.** It opens on the traced building or else Town Baths, since an hour ago but not before 00:00. Its panel is placed as a trace is. A time is written as 06:00 or 6:00. One that's unreadable, or hasn't come yet, gets a sentence that says so, and no spells or answer.
+- **Its spells are the longest runs of one status,** earliest first: "As expected", "Cool from trip", "Van called for" (held calls too), "Reads high", "Silent" or "Silent, in a trip's water". Each ends at the next one's first minute, or "now". Unless it's silent, it has its coldest reading, the earliest on a tie.
+- **Its answer has each of these that applies, in this order.** The times are the real ones, even before "Cold since".
+  1. A call for the van that stands, and that the trip may be hiding the fault if it's held.
+  2. Each ended call that stood in any of those minutes.
+  3. Each trip whose water was there in any of those minutes, or is due. Its figure is the trip's coldest departure, the earliest on a tie, cooled for its real or forecast journey. Until the boiler is steady, that's the coldest "so far", and there's no clearing time.
+  4. That the meter read high.
+  5. That it was silent for some or all of that time, and if it's silent now, a short last reading.
+  6. That it showed no lack of heat, just when every minute was "As expected".
+- **A spell's trace is history.** It's of the spell's coldest reading, says what its status was then, and gives no orders about the van. It leaves the clock alone, and moving the clock closes it. Any trace takes the complaint's place until it's closed.
+- **The day's callers get the same answer, as of the minute they rang.** Almshouses was cold since 06:00, and any other since an hour before.
 
 ## Using it
 
