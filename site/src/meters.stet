@@ -115,6 +115,21 @@ fn had_call(log: Log, building: Building, until: Int) -> Bool {
   false
 }
 
+// The first minute of the call for the van that stood in this minute.
+pub fn call_began(log: Log, building: Building, stood: DayMinute) -> DayMinute {
+  require stood <= log.now()
+
+  // Only a short reading begins a call, so it's the earliest of them since the van was last free.
+  var began = stood
+  for minute in reverse clock.midnight..=stood {
+    temperature = log.entries[minute].readings.get(building) else break
+    verdict = judge(log, building, Reading { minute, temperature }, was_called_for: true)
+    if verdict == :cold_by_itself { began = minute } else if verdict != :call_held { break }
+  }
+
+  began
+}
+
 // The latest reading on record, up to and including this minute.
 fn last_reading(log: Log, building: Building, until: DayMinute) -> Reading? {
   require until <= log.now()

@@ -100,6 +100,18 @@ pub fn Trip.arrival(self, log: Log, distance: Distance) -> Arrival {
   if back > log.now() { :here(back) } else { :passed(front, back) }
 }
 
+// The minute in which the trip's coldest water has left so far, and the earliest on a tie.
+pub fn Trip.coldest_departure(self, log: Log) -> Int {
+  require 0 <= @start < (@end else log.entries.size) <= log.entries.size
+
+  var coldest = @start
+  for minute in @start..(@end else log.entries.size) {
+    if log.entries[minute].supply < log.entries[coldest].supply { coldest = minute }
+  }
+
+  coldest
+}
+
 // The trip that matters at this distance: the earliest that hasn't passed, or else the latest.
 pub fn next_arrival(log: Log, trips: [Trip], distance: Distance) -> Arrival? {
   proved require are_all_trips(log, trips)
