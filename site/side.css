@@ -74,7 +74,20 @@ aside text {
 .stops li:is(:first-child, :last-child) button { font-weight: 700 }
 .stops li:is(:first-child, :last-child) button::after { background: var(--foreground) }
 
-.diary li { border-bottom: 1px solid var(--border) }
+/* There's room for a few spells, so that the fields hold still while a time is half typed. */
+.complaint { min-height: min(28rem, 62dvh) }
+.complaint .fields { display: grid; grid-template-columns: 1fr 6.5rem; gap: 0.75rem; margin-top: 0.6rem }
+.complaint :is(select, input) { width: 100%; min-width: 0 }
+.spells { border-top: 1px solid var(--border) }
+.spells li > * {
+  display: grid;
+  grid-template-columns: 5.75rem 1fr auto;
+  align-items: baseline;
+  padding: 0.35rem 0.25rem;
+  outline-offset: -2px;
+}
+
+.diary li, .spells li { border-bottom: 1px solid var(--border) }
 .diary button {
   display: grid;
   grid-template-columns: 3.1rem 1fr;
@@ -93,16 +106,16 @@ aside text {
   }
 }
 
-/* A trace is for comparing with the board, so where it can, it goes beside it in place of the pipes. */
+/* A trace or a complaint is compared with the board, so it goes beside it in place of the pipes. */
 @media (62.5rem <= width <= 78.5rem) {
-  .desk:has(.trace) { grid-template-columns: minmax(38.5rem, 2fr) 1fr; column-gap: 1.25rem }
-  .desk:has(.trace) .board :is(th, td):nth-child(2) { display: none }
+  .desk:has(.panel) { grid-template-columns: minmax(38.5rem, 2fr) 1fr; column-gap: 1.25rem }
+  .desk:has(.panel) .board :is(th, td):nth-child(2) { display: none }
   .desk .advice { min-height: 5.5rem }
 }
 
 /* On a phone, it rises over the foot of the window. */
 @media (width < 50rem) {
-  .trace {
+  .panel {
     position: fixed;
     z-index: 10;
     inset: auto 0 0 auto;

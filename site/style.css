@@ -35,7 +35,8 @@ small { color: var(--muted-foreground); font-size: 0.78rem }
   line-height: 1;
 }
 
-.controls { display: flex; gap: 0.4rem; margin-left: auto }
+.actions { display: flex; gap: 0.4rem 1.25rem; margin-left: auto }
+.controls { display: flex; gap: 0.4rem }
 .controls .play { width: 6.25rem }
 .controls select { width: auto }
 
@@ -60,23 +61,35 @@ dialog.help { width: min(38rem, 100% - 1.5rem); max-width: none }
   .desk { grid-template-columns: minmax(0, 1fr) }
 }
 
+@media (max-width: 72rem) {
+  .actions { flex-direction: column; align-items: end }
+}
+
 @media (max-width: 52rem) {
   .advice { min-height: 7rem; padding: 0 }
   .masthead { display: grid; grid-template-columns: 1fr auto; column-gap: 1rem }
-  .controls { grid-area: 2 / 1 / 3 / 3; margin: 0 }
+  .actions { grid-area: 2 / 1 / 3 / 3; flex-direction: row; justify-content: space-between; margin: 0 }
   .controls button { padding-inline: 0.5rem }
   .controls .play { width: 5.25rem }
 }
 
+/* On a phone there's no room beside the controls, so the complaint's button goes under the title. */
+@media (max-width: 40rem) {
+  .masthead { row-gap: 0.4rem }
+  .actions { display: contents }
+  #take-complaint { grid-area: 2 / 1; justify-self: start }
+  .clock { grid-area: 1 / 2 / 3 / 3 }
+  .controls { grid-area: 3 / 1 / 4 / 3 }
+}
+
 /* A phone's board is long, so the clock and its buttons stay in view. */
 @media (max-width: 40rem) and (min-height: 36rem) {
-  html { scroll-padding-top: 7rem }
+  html { scroll-padding-top: 8.5rem }
   main { padding-top: 0 }
   .masthead {
     position: sticky;
     top: 0;
     z-index: 9;
-    row-gap: 0.4rem;
     padding-block: 0.5rem;
     border-bottom: 1px solid var(--border);
     background: var(--background);

@@ -2,6 +2,7 @@ import ./advice
 import ./board { Board }
 import ./board_view { BoardTable }
 import ./clock
+import ./complaint_view { ComplaintPanel }
 import ./controls_view { Controls }
 import ./diary_view { Diary }
 import ./keys
@@ -24,7 +25,10 @@ view Page() {
           "Eldwick district heating, in January. It’s {degrees(replay.played.latest().outdoors)}C outdoors."
         </p>
       </hgroup>
-      <Controls/>
+      <div class="actions">
+        <Controls/>
+        <button id="take-complaint" on.click={replay.take_complaint()}>"Take a complaint"</button>
+      </div>
       <p class="clock" role="timer">{clock.text(replay.now)}</p>
     </header>
     <Timeline log={replay.played} on.grab={replay.pause()} on.scrub={replay.go_to(value)}/>
@@ -51,6 +55,8 @@ view Page() {
         />
         if replay.traced is some(building) {
           <TracePanel log={replay.played} building={building} on.close={replay.close_trace()}/>
+        } else if replay.complaint is some(taken) {
+          <ComplaintPanel log={replay.played} taken={taken}/>
         } else {
           <Diary log={replay.played}/>
         }

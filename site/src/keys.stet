@@ -5,7 +5,7 @@ import ./meters
 import ./replay
 import ./words { degrees }
 
-type Action = toggle | step(minutes: Int) | move_trace(lines: Int) | close_trace | help
+type Action = toggle | step(minutes: Int) | move_trace(lines: Int) | close | help
 
 const commands: List<Command<Action>> = [
   Command { id: :toggle, label: "Play or pause", keys: "p" },
@@ -15,7 +15,7 @@ const commands: List<Command<Action>> = [
   Command { id: :step(60), label: "On an hour", keys: "shift+right" },
   Command { id: :move_trace(1), label: "Trace the line below", keys: "j" },
   Command { id: :move_trace(-1), label: "Trace the line above", keys: "k" },
-  Command { id: :close_trace, label: "Close the trace", keys: "escape" },
+  Command { id: :close, label: "Close the trace, or else the complaint", keys: "escape" },
   Command { id: :help, label: "Show this help", keys: "?" },
 ]
 
@@ -28,9 +28,13 @@ pub fn press(event: KeyEvent) {
     :toggle => if not event.repeat { replay.toggle() }
     :step(minutes) => replay.step(minutes)
     :move_trace(lines) => replay.move_trace(lines)
-    :close_trace => replay.close_trace()
+    :close => if not event.repeat { close_panel() }
     :help => show_help()
   }
+}
+
+fn close_panel() {
+  if replay.traced is none { replay.close_complaint() } else { replay.close_trace() }
 }
 
 pub fn show_help() {

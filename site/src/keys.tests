@@ -64,3 +64,24 @@ test "a held key repeats a move, and does anything else just once" {
   state = css(".play, .clock, .trace h2, dialog h2")
   expect held.texts(state) == pressed.texts(state)
 }
+
+test "Escape closes a trace and then the complaint behind it, but not both while it's held" {
+  tab = open_tab("/")
+  tab.click("Take a complaint")
+  tab.press("j")
+  tab.key_down("escape")
+  tab.key_repeat("escape")
+  tab.key_up("escape")
+  expect tab.count(css(".trace")) == 0 and tab.count(css(".complaint")) == 1
+  tab.press_in("Cold since", "escape")
+  expect tab.count(css(".complaint")) == 0
+}
+
+test "a complaint's fields keep their keys from the replay" {
+  tab = open_tab("/")
+  tab.click("Take a complaint")
+  field = each("Cold since", "Building")
+  for key in ["left", "shift+right", "up", "down", "p", "j", "?"] { tab.press_in(field, key) }
+  wait(1s)
+  expect tab.texts(css(".play, .clock, aside h2, dialog h2")) == ["Play", "05:30", "Complaint"]
+}

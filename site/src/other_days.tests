@@ -3,7 +3,7 @@ import test_tabs { BrowserTab, css }
 import ./clock { at }
 import ./log { Call, Entry }
 import ./network { Building }
-import ./reading_back { open_at, scrub_to }
+import ./reading_back { complain, complaint, open_at, scrub_to }
 import ./replay { Day }
 import ./samples { Days }
 import ./winter_day { invented_day }
@@ -58,6 +58,28 @@ test "the list of events and a caller's answer follow a call through a trip"
   expect tab.texts(css(".diary .call"))[1]
     == "20:45 Library called: “It’s cold.” Their meter had "
       + "read colder than it should, and the trip may have been hiding that. A job for the van."
+}
+
+fn stuck_library_reads_high_first() -> Days {
+  var entries = stuck_library()
+  entries[at(19, 50)].readings[:library] = 1_200
+  Days { waiting: [entries] }
+}
+
+test "a complaint tells of a held call, the trip that holds it and a high reading, in that order"
+    with Day = stuck_library_reads_high_first() {
+  tab = open_at(20, 45)
+  complain(tab, :library, "19:45")
+  expect complaint(tab) == [
+    "library since 19:45",
+    "A job for the van, called for since 20:00. The trip may be hiding the fault. Water from the "
+      + "20:20 trip, about 49.5° at its coldest, has been there since 20:36, and clears at 20:53 "
+      + "if the flow holds. The meter read high, so it may be out.",
+    "19:45–19:50 As expected 83.3° at 19:45",
+    "19:50–19:51 Reads high 120.0° at 19:50",
+    "19:51–20:00 As expected 83.2° at 19:51",
+    "20:00–now Van called for 50.0° at 20:00",
+  ]
 }
 
 fn stuck_library_misses_a_minute() -> Days {

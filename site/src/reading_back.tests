@@ -51,3 +51,15 @@ fn shapes(tab: BrowserTab, drawing: Str, tag: Str, attribute: Str) -> List<Text>
 fn in_order(style: Str) -> Text {
   style.split(';').list().map(part => part.trim()).sorted().join(";")
 }
+
+pub fn complain(tab: BrowserTab, building: Building, since: Str) {
+  tab.click("Take a complaint")
+  tab.type("Building", building.title)
+  tab.type("Cold since", since)
+}
+
+// The open complaint's building and time, its answer, and then its spells.
+pub fn complaint(tab: BrowserTab) -> List<Text> {
+  ["{tab.value("Building")} since {tab.value("Cold since")}"]
+    + tab.texts(css(".complaint .story, .spells li"))
+}

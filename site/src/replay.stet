@@ -3,6 +3,7 @@
 import router
 import ./board { Board }
 import ./clock { DayMinute }
+import ./complaint { Complaint, usual_since }
 import ./log { Entry, Log }
 import ./network { Building }
 
@@ -27,6 +28,9 @@ pub var now: DayMinute = minute_in_address()
 pub var is_playing = false
 pub var speed = Speed.usual
 pub var traced: Building? = building_in_address()
+
+// It stays open behind a trace, and comes back when that's closed.
+pub var complaint: Complaint? = none
 
 pub live played = @whole_day.until(@now)
 pub live arrivals = Board(@played)
@@ -77,6 +81,21 @@ pub fn move_trace(lines: Int) {
 pub fn close_trace() {
   if @traced is some(building) { Window.focus("trace-{building.name}") }
   @traced = none
+}
+
+pub fn take_complaint() {
+  pause()
+  @complaint = Complaint(@traced else :town_baths, usual_since(@now))
+  @traced = none
+  Window.scroll_into_view("complaint")
+  Window.focus("complaint-heading")
+}
+
+pub fn amend_complaint(amended: Complaint) { @complaint = amended }
+
+pub fn close_complaint() {
+  if @complaint is not none { Window.focus("take-complaint") }
+  @complaint = none
 }
 
 pub fn set_speed(chosen: Speed) { @speed = chosen }

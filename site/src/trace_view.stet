@@ -11,7 +11,7 @@ import ./words { degrees }
 pub view TracePanel(log: Log, building: Building, on.close) {
   live found = tracing.latest(log, building)
 
-  <section id="trace" class="trace" aria-label="Trace">
+  <section id="trace" class="panel trace" aria-label="Trace">
     <header>
       <h2 id="trace-heading" tabindex="-1">
         {building.title}

@@ -1,0 +1,68 @@
+// The panel that takes a complaint, and shows its answer and its spells.
+import icons { Icon }
+import ./clock
+import ./complaint { Complaint }
+import ./log { Log }
+import ./network { Building }
+import ./replay
+import ./spells { Spell }
+import ./words { degrees }
+
+pub view ComplaintPanel(log: Log, taken: Complaint) {
+  live reply = taken.reply(log)
+
+  <section id="complaint" class="panel complaint" aria-label="Complaint">
+    <header>
+      <h2 id="complaint-heading" tabindex="-1">"Complaint"</h2>
+      <button
+        class="ghost icon small"
+        aria-label="Close the complaint"
+        on.click={replay.close_complaint()}
+      >
+        <Icon name={icons.x}/>
+      </button>
+    </header>
+    <div class="fields">
+      <label>
+        "Building"
+        <select
+          value={taken.building}
+          on.change={replay.amend_complaint(Complaint { ..taken, building: value })}
+        >
+          for building in Building.all { <option value={building.name}>{building.title}</option> }
+        </select>
+      </label>
+      <label>
+        "Cold since"
+        <input
+          autocomplete="off"
+          aria-describedby={if @reply is :answered(_) { none } else { "story" }}
+          value={taken.since}
+          on.input={replay.amend_complaint(Complaint { ..taken, since: value })}
+        />
+      </label>
+    </div>
+    <p id="story" class="story">{@reply.text()}</p>
+    if @reply is :answered(answer) {
+      <ol class="spells" aria-label="Spells">
+        for spell in answer.spells { <SpellRow spell={spell} now={log.now()}/> }
+      </ol>
+    }
+  </section>
+}
+
+view SpellRow(spell: Spell, now: Int) {
+  <li>
+    <div>
+      <b>
+        "{clock.text(spell.start)}–{if spell.end > now { "now" } else { clock.text(spell.end) }} "
+      </b>
+      <span class.cold={spell.status == :van_called_for}>{spell.status.label}</span>
+      if spell.coldest is some(reading) {
+        <span>
+          " {degrees(reading.temperature)}" <small>" at {clock.text(reading.minute)}"</small>
+        </span>
+      }
+    </div>
+  </li>
+}
