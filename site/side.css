@@ -78,6 +78,7 @@ aside text {
 .complaint { min-height: min(28rem, 62dvh) }
 .complaint .fields { display: grid; grid-template-columns: 1fr 6.5rem; gap: 0.75rem; margin-top: 0.6rem }
 .complaint :is(select, input) { width: 100%; min-width: 0 }
+.complaint .footnote { padding-inline: 0.25rem }
 .spells { border-top: 1px solid var(--border) }
 .spells li > * {
   display: grid;

@@ -37,7 +37,7 @@ view Page() {
         <Advice board={replay.arrivals}/>
         <BoardTable
           board={replay.arrivals}
-          traced={replay.traced}
+          traced={replay.traced?.building}
           on.choose={replay.toggle_trace(value)}
         />
         <p class="footnote">
@@ -50,11 +50,11 @@ view Page() {
       <aside>
         <NetworkMap
           board={replay.arrivals}
-          traced={replay.traced}
+          traced={replay.traced?.building}
           on.choose={replay.toggle_trace(value)}
         />
-        if replay.traced is some(building) {
-          <TracePanel log={replay.played} building={building} on.close={replay.close_trace()}/>
+        if replay.traced is some(traced) {
+          <TracePanel log={replay.played} traced={traced} on.close={replay.close_trace()}/>
         } else if replay.complaint is some(taken) {
           <ComplaintPanel log={replay.played} taken={taken}/>
         } else {

@@ -45,24 +45,35 @@ pub view ComplaintPanel(log: Log, taken: Complaint) {
     <p id="story" class="story">{@reply.text()}</p>
     if @reply is :answered(answer) {
       <ol class="spells" aria-label="Spells">
-        for spell in answer.spells { <SpellRow spell={spell} now={log.now()}/> }
+        for spell in answer.spells {
+          <li>
+            if spell.coldest is some(reading) {
+              <button
+                id="spell-{reading.minute}"
+                class="plain"
+                on.click={replay.trace_spell(taken.building, reading.minute)}
+              >
+                <SpellWords spell={spell} now={log.now()}/>
+              </button>
+            } else {
+              <div><SpellWords spell={spell} now={log.now()}/></div>
+            }
+          </li>
+        }
       </ol>
+      if answer.spells.any(spell => spell.coldest is not none) {
+        <p class="footnote">"Each reading is its spell’s coldest. Choose one to trace it."</p>
+      }
     }
   </section>
 }
 
-view SpellRow(spell: Spell, now: Int) {
-  <li>
-    <div>
-      <b>
-        "{clock.text(spell.start)}–{if spell.end > now { "now" } else { clock.text(spell.end) }} "
-      </b>
-      <span class.cold={spell.status == :van_called_for}>{spell.status.label}</span>
-      if spell.coldest is some(reading) {
-        <span>
-          " {degrees(reading.temperature)}" <small>" at {clock.text(reading.minute)}"</small>
-        </span>
-      }
-    </div>
-  </li>
+view SpellWords(spell: Spell, now: Int) {
+  end = if spell.end > now { "now" } else { clock.text(spell.end) }
+
+  <b>"{clock.text(spell.start)}–{end} "</b>
+  <span class.cold={spell.status == :van_called_for}>{spell.status.label}</span>
+  if spell.coldest is some(reading) {
+    <span>" {degrees(reading.temperature)}" <small>" at {clock.text(reading.minute)}"</small></span>
+  }
 }

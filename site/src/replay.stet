@@ -22,12 +22,15 @@ pub port Day {
   entries() -> List<Entry>
 }
 
+// A trace is of a line's latest reading, unless it has the minute of a spell's coldest one.
+pub data Traced { building: Building, coldest: DayMinute? = none }
+
 var whole_day = Log(Day.entries())
 
 pub var now: DayMinute = minute_in_address()
 pub var is_playing = false
 pub var speed = Speed.usual
-pub var traced: Building? = building_in_address()
+pub var traced: Traced? = trace_in_address()
 
 // It stays open behind a trace, and comes back when that's closed.
 pub var complaint: Complaint? = none
@@ -38,7 +41,7 @@ pub live is_over = @now == clock.last_minute
 
 // Plays or pauses. At the end of the day, it starts again from midnight.
 pub fn toggle() {
-  if @is_over { @now = clock.midnight }
+  if @is_over { set_clock(clock.midnight) }
   @is_playing = not @is_playing
 }
 
@@ -47,7 +50,13 @@ pub fn pause() { @is_playing = false }
 // Moving the clock by hand pauses it, so that the chosen minute stays to be read.
 pub fn go_to(minute: Int) {
   pause()
-  @now = clock.within_day(minute)
+  set_clock(clock.within_day(minute))
+}
+
+// Moving the clock closes a spell's trace, so that's never of a minute that hasn't been played.
+fn set_clock(minute: DayMinute) {
+  if minute != @now and @traced?.coldest is not none { @traced = none }
+  @now = minute
 }
 
 pub fn step(minutes: Int) { go_to(@now + minutes) }
@@ -55,37 +64,52 @@ pub fn step(minutes: Int) { go_to(@now + minutes) }
 // Goes to a minute, and traces that building's reading there, or else none. Going back in time
 // wipes later events off the page, so the browser's Back button is the way to return to them.
 pub fn jump(minute: Int, building: Building?) {
+  trace = building.map(it => Traced { building: it })
   if minute != @now {
     router.replace(address(@now, @traced))
-    router.step(address(clock.within_day(minute), building))
+    router.step(address(clock.within_day(minute), trace))
   }
 
   go_to(minute)
-  @traced = building
-  if building is not none {
-    Window.scroll_into_view("trace")
-    Window.focus("trace-heading")
-  }
+  @traced = trace
+  if building is not none { show_trace() }
+}
+
+pub fn trace_spell(building: Building, coldest: DayMinute) {
+  pause()
+  @traced = Traced { building, coldest }
+  show_trace()
+}
+
+fn show_trace() {
+  Window.scroll_into_view("trace")
+  Window.focus("trace-heading")
 }
 
 pub fn toggle_trace(building: Building) {
-  if @traced == building { close_trace() } else { jump(@now, building) }
+  if @traced?.building == building { close_trace() } else { jump(@now, building) }
 }
 
 // With no trace open, this starts from the top of the board.
 pub fn move_trace(lines: Int) {
-  position = if @traced is some(building) { Int(building) + lines } else { 0 }
+  position = if @traced is some(trace) { Int(trace.building) + lines } else { 0 }
   jump(@now, Building.all[position.clamp(0, Building.all.size - 1)])
 }
 
 pub fn close_trace() {
-  if @traced is some(building) { Window.focus("trace-{building.name}") }
+  trace = @traced else return
+  if trace.coldest is some(minute) {
+    Window.focus("spell-{minute}")
+  } else {
+    Window.focus("trace-{trace.building.name}")
+  }
+
   @traced = none
 }
 
 pub fn take_complaint() {
   pause()
-  @complaint = Complaint(@traced else :town_baths, usual_since(@now))
+  @complaint = Complaint(@traced?.building else :town_baths, usual_since(@now))
   @traced = none
   Window.scroll_into_view("complaint")
   Window.focus("complaint-heading")
@@ -113,7 +137,7 @@ task play {
     minutes_owed += seconds * F64(@speed.minutes_a_second)
     while minutes_owed >= 1.0 {
       minutes_owed -= 1.0
-      @now = clock.within_day(@now + 1)
+      set_clock(clock.within_day(@now + 1))
     }
 
     if @is_over { pause() }
@@ -141,22 +165,24 @@ task follow_history {
 
   if router.arrival == :back_forward {
     go_to(minute_in_address())
-    @traced = building_in_address()
+    @traced = trace_in_address()
 
     // This changes `arrival`, so the next Back or Forward is noticed too.
     router.replace(address(@now, @traced))
   }
 }
 
-fn address(minute: Int, building: Building?) -> Href {
+fn address(minute: Int, trace: Traced?) -> Href {
   time = clock.text(minute)
 
   // A colon that came through a hole would be escaped.
   (hours, minutes) = (time[..2], time[3..])
-  shown = building else return "?at={hours}:{minutes}"
+  shown = trace?.building else return "?at={hours}:{minutes}"
   "?at={hours}:{minutes}&trace={shown.name}"
 }
 
 fn minute_in_address() -> DayMinute { clock.parse(router.query("at") else "") else opening_minute }
 
-fn building_in_address() -> Building? { Building.from_name(try router.query("trace")) }
+fn trace_in_address() -> Traced? {
+  Traced { building: try Building.from_name(try router.query("trace")) }
+}

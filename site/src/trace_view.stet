@@ -3,18 +3,20 @@ import icons { Icon }
 import ./clock
 import ./log { Log }
 import ./network { Building }
-import ./replay
+import ./replay { Traced }
 import ./trace_chart_view { TraceChart }
 import ./tracing { Sample, Trace }
 import ./words { degrees }
 
-pub view TracePanel(log: Log, building: Building, on.close) {
-  live found = tracing.latest(log, building)
+pub view TracePanel(log: Log, traced: Traced, on.close) {
+  // A spell's reading is shown as it stood in its own minute.
+  live seen = if traced.coldest is some(minute) { log.until(minute) } else { log }
+  live found = tracing.latest(@seen, traced.building)
 
   <section id="trace" class="panel trace" aria-label="Trace">
     <header>
       <h2 id="trace-heading" tabindex="-1">
-        {building.title}
+        {traced.building.title}
         if @found is some(shown) {
           <span>
             if shown.meter.is_silent() { " last" }
@@ -29,9 +31,11 @@ pub view TracePanel(log: Log, building: Building, on.close) {
     if @found is some(shown) {
       <p id="story" class="story">
         "{shown.story()} "
-        <strong class.cold={shown.meter.needs_van()}>{shown.conclusion(log.now())}</strong>
+        <strong class.cold={shown.meter.needs_van()}>
+          if traced.coldest is none { {shown.conclusion(log.now())} } else { {shown.past_status()} }
+        </strong>
       </p>
-      <TraceChart log={log} shown={shown} on.pick={replay.jump(value, building)}/>
+      <TraceChart log={@seen} shown={shown} on.pick={replay.jump(value, traced.building)}/>
       <CallingPoints shown={shown}/>
     } else {
       <p id="story" class="story">

@@ -1,5 +1,5 @@
-import test_tabs { css, open_tab, wait }
-import ./reading_back { open_at, scrub_to, time }
+import test_tabs { BrowserTab, css, open_tab, wait }
+import ./reading_back { complain, complaint, line, open_at, scrub_to, time }
 
 with test_tabs
 
@@ -116,4 +116,71 @@ test "a calling point has no reading if the water went by between two of them" {
   stops = open_tab("/?at=07:07&trace=observatory").texts(css(".stops li"))
   expect stops[0] == "04:44 Left the plant 85.9°"
   expect stops[6..] == ["06:47 Beacon Flats between readings", "07:07 Observatory 82.0°"]
+}
+
+const schools_call = "06:09–09:19 Van called for 35.6° at 06:42"
+
+fn schools_complaint() -> BrowserTab {
+  tab = open_at(10, 0)
+  complain(tab, :hill_school, "06:00")
+  tab
+}
+
+test "a spell's coldest reading is traced as history, and the clock is left alone" {
+  tab = schools_complaint()
+  tab.click(schools_call)
+  expect time(tab) == "10:00" and line(tab, :hill_school).ends_with("As expected")
+  expect tab.texts(css("aside h2, .story")) == [
+    "Hill School read 35.6° at 06:42",
+    "This water left the plant at 05:05, with the boiler recovering, at 52.0°. After 1 h 37 min in "
+      + "the pipes, it should have arrived at 50.1°. Its status then was “Van called for”.",
+  ]
+  expect tab.texts(css(".stops li")).last() == "06:42 Hill School 35.6°"
+  expect not tab.screen().contains("Send the van")
+}
+
+test "closing a spell's trace, or moving the clock in any way, brings the complaint back" {
+  set_time_limit(120s)
+  tab = schools_complaint()
+  before = complaint(tab)
+  tab.click(schools_call)
+  way = each("close", "right", "left", "scrub", "play")
+  match way {
+    "close" => tab.click("Close the trace")
+    "scrub" => scrub_to(tab, 12, 0)
+    "play" => {
+      tab.click("Play")
+      wait(300ms)
+    }
+    else => tab.press(way)
+  }
+
+  expect tab.count(css(".trace")) == 0 and complaint(tab)[..4] == before[..4]
+  if way == "close" { expect tab.is_focused(schools_call) }
+}
+
+test "at the day's end, a step that goes nowhere leaves a spell's trace, and a replay closes it" {
+  tab = open_at(23, 59)
+  complain(tab, :hill_school, "06:00")
+  tab.click(schools_call)
+  tab.press("right")
+  expect tab.texts(css("aside h2")) == ["Hill School read 35.6° at 06:42"]
+  tab.click("Replay")
+  expect complaint(tab) == ["hill_school since 06:00", "06:00 hasn’t come yet."]
+}
+
+test "choosing a spell pauses the replay, so that its trace stays" {
+  tab = schools_complaint()
+  tab.click("Play")
+  tab.click(schools_call)
+  wait(1s)
+  expect tab.texts(css(".clock, aside h2")) == ["10:00", "Hill School read 35.6° at 06:42"]
+}
+
+test "a stop of a spell's trace goes to that minute, and traces the line there" {
+  tab = schools_complaint()
+  tab.click(schools_call)
+  tab.click(css(".stops li:last-child button"))
+  expect tab.texts(css(".clock, .story strong"))
+    == ["06:42", "It’s 14.5° colder than that. Send the van."]
 }

@@ -3,6 +3,7 @@ import ./clock
 import ./log { Boiler, Log, Tenths }
 import ./meters { Meter, Reading }
 import ./network { Building }
+import ./spells
 import ./water { Journey }
 import ./words { degrees }
 
@@ -124,4 +125,9 @@ pub fn Trace.conclusion(self, now: Int) -> Text {
     :reporting(_, :call_held) => "{words.held_call(@building)} Send the van."
     :reporting(_, :too_warm) => "It’s {gap} warmer than that. The meter may be out."
   }
+}
+
+// This ends the story of a spell's reading. It gives no orders, since the line may have changed.
+pub fn Trace.past_status(self) -> Text {
+  "Its status then was “{spells.status(@meter, @boiler != :steady).label}”."
 }

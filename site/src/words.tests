@@ -2,7 +2,7 @@
 // them all, so these replay one that does.
 import test_tabs { BrowserTab, css, open_tab }
 import ./log { Call }
-import ./reading_back { scrub_to }
+import ./reading_back { complain, scrub_to }
 import ./replay { Day }
 import ./samples { Days, day_starting, library_reads, steady, tripped }
 
@@ -86,6 +86,26 @@ test "a trace comes to the right conclusion in each state" {
       + "that. Send the van.",
     "Library last read 49.6° at 00:18 | The meter has been silent for 1 min, so there’s no verdict.",
     "Library read 49.6° at 00:20 | The trip explains it. No van is needed.",
+  ]
+}
+
+test "a spell's trace gives only its status then, and a silent spell has none" {
+  tab = open_tab("/?at=00:20")
+  complain(tab, :library, "00:14")
+  expect tab.texts(css(".spells li:not(:has(button))"))
+    == ["00:14–00:15 Silent", "00:19–00:20 Silent, in a trip’s water"]
+  endings = tab.texts(css(".spells button")).map(spell => {
+    tab.click(spell)
+    said = tab.texts(css(".trace h2, .story strong")).join(" | ")
+    tab.click("Close the trace")
+    said
+  })
+
+  expect endings == [
+    "Library read 79.4° at 00:15 | Its status then was “As expected”.",
+    "Library read 83.0° at 00:16 | Its status then was “Reads high”.",
+    "Library read 49.6° at 00:18 | Its status then was “Van called for”.",
+    "Library read 49.6° at 00:20 | Its status then was “Cool from trip”.",
   ]
 }
 
