@@ -33,7 +33,7 @@ pub var speed = Speed.usual
 pub var traced: Traced? = trace_in_address()
 
 // It stays open behind a trace, and comes back when that's closed.
-pub var complaint: Complaint? = none
+pub var complaint: Complaint? = complaint_in_address()
 
 pub live played = @whole_day.until(@now)
 pub live arrivals = Board(@played)
@@ -66,8 +66,8 @@ pub fn step(minutes: Int) { go_to(@now + minutes) }
 pub fn jump(minute: Int, building: Building?) {
   trace = building.map(it => Traced { building: it })
   if minute != @now {
-    router.replace(address(@now, @traced))
-    router.step(address(clock.within_day(minute), trace))
+    router.replace(address(@now, @traced, @complaint))
+    router.step(address(clock.within_day(minute), trace, @complaint))
   }
 
   go_to(minute)
@@ -147,16 +147,16 @@ task play {
 // The address names the moment that's paused, so that it can be reloaded or sent to someone.
 task write_address {
   run while not @is_playing
-  restart on @now, @traced
+  restart on @now, @traced, @complaint
 
   // Browsers limit how often an address may change, so wait for a scrub to settle.
   await sleep(200ms)
-  router.replace(address(@now, @traced))
+  router.replace(address(@now, @traced, @complaint))
 }
 
-// A link's trace may be below the board. Going only as far as its story leaves a wide window alone.
-task show_linked_trace {
-  if @traced is not none { Window.scroll_into_view("story") }
+// A link's panel may be below the board. Going only as far as its story leaves a wide window alone.
+task show_linked_panel {
+  if @traced is not none or @complaint is not none { Window.scroll_into_view("story") }
 }
 
 task follow_history {
@@ -166,23 +166,40 @@ task follow_history {
   if router.arrival == :back_forward {
     go_to(minute_in_address())
     @traced = trace_in_address()
+    @complaint = complaint_in_address()
 
     // This changes `arrival`, so the next Back or Forward is noticed too.
-    router.replace(address(@now, @traced))
+    router.replace(address(@now, @traced, @complaint))
   }
 }
 
-fn address(minute: Int, trace: Traced?) -> Href {
-  time = clock.text(minute)
+fn address(minute: Int, trace: Traced?, taken: Complaint?) -> Href {
+  var query = "?at={clock.text(minute)}"
+  if taken is some(shown) {
+    // Anything may have been typed. Only a colon is left unescaped, so that a time can be read.
+    since = shown.since.percent_encode().replace("%3A", ":")
+    query += "&complaint={shown.building.name}&since={since}"
+  }
 
-  // A colon that came through a hole would be escaped.
-  (hours, minutes) = (time[..2], time[3..])
-  shown = trace?.building else return "?at={hours}:{minutes}"
-  "?at={hours}:{minutes}&trace={shown.name}"
+  if trace is some(shown) { query += "&trace={shown.building.name}" }
+  if trace?.coldest is some(coldest) { query += "&reading={clock.text(coldest)}" }
+  safe_href(query) else panic("a query is always a safe link")
 }
 
 fn minute_in_address() -> DayMinute { clock.parse(router.query("at") else "") else opening_minute }
 
+fn complaint_in_address() -> Complaint? {
+  building = try Building.from_name(try router.query("complaint"))
+  Complaint { building, since: router.query("since") else clock.text(usual_since(@now)) }
+}
+
 fn trace_in_address() -> Traced? {
-  Traced { building: try Building.from_name(try router.query("trace")) }
+  building = try Building.from_name(try router.query("trace"))
+  Traced { building, coldest: reading_in_address(building) }
+}
+
+// An address can name any minute, but only a reading that has been played can be traced.
+fn reading_in_address(building: Building) -> DayMinute? {
+  minute = try clock.parse(try router.query("reading"))
+  if minute <= @now and @whole_day.entries[minute].readings.has(building) { minute } else { none }
 }
