@@ -64,7 +64,8 @@ test "the summary and a caller's answer recall that the silent hotel was cold" w
     "Silent 21 min",
   ]
   expect tab.texts(css(".diary .call small"))[0]
-    == "Their meter was silent, so the board couldn’t say. {history}"
+    == "The van was called for 13:04–14:50. The meter was silent for some of that time, so a fault "
+      + "can’t be ruled out. {history}"
   tab.click("Trace Ferry Hotel")
   expect tab.texts(css(".story strong"))
     == ["The meter has been silent for 21 min, so there’s no verdict."]

@@ -1,7 +1,7 @@
 // A complaint as the operator has taken it down, and what can be said to it.
 import ./answer { Answer }
 import ./clock { DayMinute }
-import ./log { Log }
+import ./log { Call, Log }
 import ./network { Building }
 
 // `since` is kept as it was typed, so it may not be a time.
@@ -11,6 +11,11 @@ pub type Reply = unreadable | not_yet(since: DayMinute) | answered(Answer)
 
 pub fn Complaint.new(building: Building, since: DayMinute) -> Complaint {
   Complaint { building, since: clock.text(since) }
+}
+
+// The complaint of a caller who rang in this minute.
+pub fn from_call(call: Call, minute: DayMinute) -> Complaint {
+  Complaint(call.from, call.cold_since else usual_since(minute))
 }
 
 // An hour ago, but not before midnight.

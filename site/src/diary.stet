@@ -1,11 +1,10 @@
 // What has happened so far, as the control room would have written it down at the time.
 import ./clock { DayMinute }
+import ./complaint
 import ./log { Call, Log }
 import ./meters { Meter }
 import ./network { Building }
 import ./trips { Trip }
-import ./water
-import ./words { with_history }
 
 pub type Happening =
   | tripped
@@ -15,7 +14,7 @@ pub type Happening =
   | fell_silent(Building)
   | already_silent(Building)
   | reported_again(Building)
-  | called(from: Building, words: Text, answer: Text)
+  | called(call: Call, answer: Text)
 
 pub data Note { minute: Int, happening: Happening }
 
@@ -61,8 +60,7 @@ spec fn is_true(log: Log, note: Note) -> Bool {
       | :fell_silent(at)
       | :already_silent(at)
       | :reported_again(at) => news(log, at, note.minute) == note.happening
-    :called(from, words, _) => 0 <= note.minute <= log.now()
-      and log.entries[note.minute].call == Call { from, words }
+    :called(call, _) => 0 <= note.minute <= log.now() and log.entries[note.minute].call == call
   }
 }
 
@@ -89,7 +87,7 @@ spec fn has_all_trip_ends(log: Log, found: [Note]) -> Bool {
 spec fn has_all_calls(log: Log, found: [Note]) -> Bool {
   every minute in clock.midnight..=log.now() {
     log.entries[minute].call is none
-      or any note in found { note.minute == minute and note.happening is :called(_, _, _) }
+      or any note in found { note.minute == minute and note.happening is :called(_, _) }
   }
 }
 
@@ -164,31 +162,11 @@ fn call_notes(log: Log) -> List<Note> {
   var found = List<Note>()
   for minute in clock.midnight..=log.now() {
     call = log.entries[minute].call else continue
-    reply = answer(log, call.from, minute)
-    found.push(Note { minute, happening: :called(call.from, call.words, reply) })
+    reply = complaint.from_call(call, minute).reply(log.until(minute))
+    found.push(Note { minute, happening: :called(call, reply.text()) })
   }
 
   found
-}
-
-// What the operator could tell a caller, going by the board in that minute.
-fn answer(log: Log, building: Building, minute: DayMinute) -> Text {
-  departure = water.departure(log, building.distance, minute)
-  left = clock.text(departure)
-  meter = meters.meter(log, building, minute)
-  match meter {
-    :silent(_) => with_history(
-      "Their meter was silent, so the board couldn’t say.",
-      meter.last_shortfall(log, building),
-    )
-    :reporting(_, :cold_by_itself) => "What left at {left} didn’t explain it. A job for the van."
-    :reporting(_, :call_held) =>
-      "Their meter had read colder than it should, and the trip may have been hiding that. "
-        + "A job for the van."
-    :reporting(_, _) if log.entries[departure].boiler != :steady =>
-      "Their water left at {left}, in the trip. It would pass."
-    :reporting(_, _) => "Their meter showed no lack of heat."
-  }
 }
 
 fn meter_notes(log: Log, building: Building) -> List<Note> {
@@ -245,8 +223,8 @@ pub fn Happening.building(self) -> Building? {
       | :no_longer_short(at)
       | :fell_silent(at)
       | :already_silent(at)
-      | :reported_again(at)
-      | :called(at, _, _) => at
+      | :reported_again(at) => at
+    :called(call, _) => call.from
   }
 }
 
@@ -259,6 +237,6 @@ pub fn Happening.sentence(self) -> Text {
     :fell_silent(building) => "The meter at {building.title} fell silent."
     :already_silent(building) => "The meter at {building.title} was already silent."
     :reported_again(building) => "The meter at {building.title} came back."
-    :called(building, words, _) => "{building.title} called: “{words}”"
+    :called(call, _) => "{call.from.title} called: “{call.words}”"
   }
 }

@@ -30,10 +30,28 @@ test "a building isn't said to have warmed up when a trip brings its water down 
 
 test "a caller who has a trip's water is told so, even if their meter reads high" {
   var last = library_reads(540)
-  last[0].call = Call { from: :library, words: "It’s lukewarm." }
+  call = Call { from: :library, words: "It’s lukewarm.", cold_since: clock.at(0, 18) }
+  last[0].call = call
   listed = notes(from_midnight(tripped(5) + steady(13) + last)).map(note => note.happening)
-  reply = "Their water left at 00:00, in the trip. It would pass."
-  expect listed.has(:called(:library, "It’s lukewarm.", reply))
+  reply = "Water from the 00:00 trip, about 49.6° at its coldest, has been there since 00:18, and "
+    + "clears at 00:23 if the flow holds. The meter read high, so it may be out."
+  expect listed.has(:called(call, reply))
+}
+
+test "a caller who names no time is answered for an hour, and one may name a time that's to come" {
+  var entries = library_reads(700) + List.filled(62, 794).flat_map(library_reads)
+  for minute in [60, 61] {
+    entries[minute].call = Call { from: :library, words: "Well?" }
+  }
+
+  entries[62].call = Call { from: :library, words: "Well?", cold_since: clock.at(1, 3) }
+  replies = call_notes(from_midnight(entries + library_reads(794)))
+    .filter_map(note => if note.happening is :called(_, reply) { reply } else { none })
+  expect replies == [
+    "The van was called for 00:00–00:01.",
+    "The meter showed no lack of heat.",
+    "01:03 hasn’t come yet.",
+  ]
 }
 
 // The Library's water should be at 79.4 degrees, or at 49.6 if it left in a trip.
@@ -48,6 +66,14 @@ fn Scene.is_short(self) -> Bool {
   @reading is some(reading) and reading < (if @is_in_trip { 466 } else { 764 })
 }
 
+fn Scene.is_high(self) -> Bool {
+  @reading is some(reading) and reading > (if @is_in_trip { 526 } else { 824 })
+}
+
+fn Scene.is_as_expected(self) -> Bool {
+  @reading is not none and not (@is_in_trip or @is_short() or @is_high())
+}
+
 // What the operator would take each sentence to mean.
 fn bears_out(said: Str, before: Scene, now: Scene) -> Bool {
   is_heard = now.reading is not none
@@ -58,18 +84,22 @@ fn bears_out(said: Str, before: Scene, now: Scene) -> Bool {
       before.is_short() and is_heard and not now.is_short() and not is_held
     "The meter at Library fell silent." => not is_heard
     "The meter at Library came back." => before.reading is none and is_heard
-    "Their meter was silent, so the board couldn’t say." => not is_heard and not before.is_short()
-    "Their water left at 00:01, in the trip. It would pass." =>
-      now.is_in_trip and is_heard and not now.is_short() and not is_held
-    "Their meter had read colder than it should, and the trip may have been hiding that. A job for the van." =>
-      is_held
-    "What left at 00:01 didn’t explain it. A job for the van." => now.is_short()
-    "Their meter showed no lack of heat." => now.reading is some(reading) and reading >= 764
-    else => said.starts_with(
-      "Their meter was silent, so the board couldn’t say. Its last reading, at 00:18,"
-    )
-      and not is_heard
-      and before.is_short()
+    "A job for the van, called for since 00:18." =>
+      is_held or (before.is_short() and now.is_short())
+    "A job for the van, called for since 00:19." => now.is_short() and not before.is_short()
+    "The trip may be hiding the fault." => is_held
+    "The van was called for 00:18–00:19." =>
+      before.is_short() and not now.is_short() and not is_held
+    "The meter read high, so it may be out." => before.is_high() or (now.is_high() and not is_held)
+    "The meter was silent for some of that time, so a fault can’t be ruled out." =>
+      is_heard == (before.reading is none)
+    "The meter was silent for all of that time, so a fault can’t be ruled out." =>
+      not is_heard and before.reading is none
+    "The meter showed no lack of heat." => before.is_as_expected() and now.is_as_expected()
+    _ if said.starts_with("Water from the 00:00 trip,") =>
+      before.is_in_trip and said.contains("has been there since 00:18") == now.is_in_trip
+    _ if said.starts_with("Water from the 00:01 trip,") => now.is_in_trip and not before.is_in_trip
+    else => said.starts_with("Its last reading, at 00:18,") and not is_heard and before.is_short()
   }
 }
 
@@ -77,11 +107,11 @@ test "whatever happens from one minute to the next, the figures bear out the lis
   (before, now) = (any_scene(), any_scene())
   plant = [before, now].flat_map(scene => if scene.is_in_trip { tripped(1) } else { steady(1) })
   var heard = [before, now].flat_map(scene => scene.reading.map(library_reads) else steady(1))
-  heard[1].call = Call { from: :library, words: "Well?" }
+  heard[1].call = Call { from: :library, words: "Well?", cold_since: clock.at(0, 18) }
   log = from_midnight(plant + steady(16) + heard)
   for note in notes(log).filter(note => note.minute == log.now()) {
-    said = if note.happening is :called(_, _, reply) { reply } else { note.happening.sentence() }
-    expect bears_out(said, before, now)
+    said = if note.happening is :called(_, reply) { reply } else { note.happening.sentence() }
+    for sentence in said.replace(". ", ".\n").lines() { expect bears_out(sentence, before, now) }
   }
 }
 
@@ -95,7 +125,8 @@ test "a silent meter's last reading is recalled just when it's today's, and was 
   entries += library_reads(300) + library_reads((if is_in_trip { 496 } else { 794 }) - short_by)
   entries += steady(silent_for) + library_reads(794)
   called_at = heard_at + silent_for
-  entries[called_at].call = Call { from: :library, words: "Well?" }
+  call = Call { from: :library, words: "Well?", cold_since: clock.within_day(called_at) }
+  entries[called_at].call = call
   log = Log(entries)
 
   history = if short_by == 31 and heard_at >= clock.midnight {
@@ -106,6 +137,6 @@ test "a silent meter's last reading is recalled just when it's today's, and was 
 
   summary = advice.details(Board(log.until(called_at)))
   expect summary.has("There’s been no reading from Library for {silent_for} min.{history}")
-  reply = "Their meter was silent, so the board couldn’t say.{history}"
-  expect notes(log).has(Note { minute: called_at, happening: :called(:library, "Well?", reply) })
+  reply = "The meter was silent for all of that time, so a fault can’t be ruled out.{history}"
+  expect notes(log).has(Note { minute: called_at, happening: :called(call, reply) })
 }

@@ -1,6 +1,7 @@
 // The day's events so far. Each one takes the replay back to its minute.
 import ./clock
-import ./diary
+import ./complaint
+import ./diary { Note }
 import ./log { Log }
 import ./replay
 
@@ -14,16 +15,23 @@ pub view Diary(log: Log) {
     }
     <ol>
       for i, note in @notes key @notes.size - i {
-        <li class.call={note.happening is :called(_, _, _)}>
-          <button class="plain" on.click={replay.jump(note.minute, note.happening.building())}>
+        <li class.call={note.happening is :called(_, _)}>
+          <button class="plain" on.click={go_back_to(note)}>
             <b>"{clock.text(note.minute)} "</b>
             <span>
               {note.happening.sentence()}
-              if note.happening is :called(_, _, answer) { <small>" {answer}"</small> }
+              if note.happening is :called(_, answer) { <small>" {answer}"</small> }
             </span>
           </button>
         </li>
       }
     </ol>
   </section>
+}
+
+fn go_back_to(note: Note) {
+  match note.happening {
+    :called(call, _) => replay.open_complaint(note.minute, complaint.from_call(call, note.minute))
+    else => replay.jump(note.minute, note.happening.building())
+  }
 }

@@ -55,7 +55,7 @@ test "a trace below the board comes into view from an event, one of its stops or
   set_time_limit(120s)
   tab = open_tab("/?at=23:00")
   tab.resize(820, 640)
-  for target in [css(".diary b", text: "07:00"), css(".stops b", text: "05:28")] {
+  for target in [css(".diary b", text: "06:09"), css(".stops li:nth-child(3) b")] {
     tab.click(target)
     wait(1s)
     expect is_in_view(tab, ".trace", 640)

@@ -14,7 +14,8 @@ pub type Tenths = Int
 
 pub type Boiler = steady | tripped | recovering
 
-pub data Call { from: Building, words: Text }
+// `cold_since` is none unless the caller names a time.
+pub data Call { from: Building, words: Text, cold_since: DayMinute? = none }
 
 pub data Entry {
   flow: Flow,

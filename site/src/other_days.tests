@@ -56,8 +56,9 @@ test "the list of events and a caller's answer follow a call through a trip"
     "20:00 Library read colder than it should.",
   ]
   expect tab.texts(css(".diary .call"))[1]
-    == "20:45 Library called: “It’s cold.” Their meter had "
-      + "read colder than it should, and the trip may have been hiding that. A job for the van."
+    == "20:45 Library called: “It’s cold.” A job for the van, called for since 20:00. "
+      + "The trip may be hiding the fault. Water from the 20:20 trip, about 49.5° at its coldest, "
+      + "has been there since 20:36, and clears at 20:53 if the flow holds."
 }
 
 fn stuck_library_reads_high_first() -> Days {
@@ -183,5 +184,6 @@ test "a call can be held all day" with Day = endless_trip() {
   // A silence has ended these two calls. The hotel's began again after its own.
   expect tab.texts(css("tr:not(.van) td.name")) == ["Almshouses", "Observatory"]
   answers = tab.texts(css(".diary .call small"))
-  expect answers.size == 1_440 and answers.all(answer => answer.ends_with("A job for the van."))
+  expect answers.size == 1_440
+  expect answers.all(answer => answer.starts_with("A job for the van, called for since 00:00."))
 }

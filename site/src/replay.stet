@@ -61,17 +61,22 @@ fn set_clock(minute: DayMinute) {
 
 pub fn step(minutes: Int) { go_to(@now + minutes) }
 
-// Goes to a minute, and traces that building's reading there, or else none. Going back in time
-// wipes later events off the page, so the browser's Back button is the way to return to them.
-pub fn jump(minute: Int, building: Building?) {
-  trace = building.map(it => Traced { building: it })
+// Going back in time wipes later events off the page, so the browser's Back button is the way to
+// return to them.
+fn travel(minute: Int, trace: Traced?, taken: Complaint?) {
   if minute != @now {
     router.replace(address(@now, @traced, @complaint))
-    router.step(address(clock.within_day(minute), trace, @complaint))
+    router.step(address(clock.within_day(minute), trace, taken))
   }
 
   go_to(minute)
   @traced = trace
+  @complaint = taken
+}
+
+// Goes to a minute, and traces that building's reading there, or else none.
+pub fn jump(minute: Int, building: Building?) {
+  travel(minute, building.map(it => Traced { building: it }), @complaint)
   if building is not none { show_trace() }
 }
 
@@ -108,9 +113,11 @@ pub fn close_trace() {
 }
 
 pub fn take_complaint() {
-  pause()
-  @complaint = Complaint(@traced?.building else :town_baths, usual_since(@now))
-  @traced = none
+  open_complaint(@now, Complaint(@traced?.building else :town_baths, usual_since(@now)))
+}
+
+pub fn open_complaint(minute: Int, taken: Complaint) {
+  travel(minute, none, taken)
   Window.scroll_into_view("complaint")
   Window.focus("complaint-heading")
 }

@@ -1,6 +1,7 @@
 // Every state of a meter, in each place that the page speaks of it. The invented day doesn't reach
 // them all, so these replay one that does.
 import test_tabs { BrowserTab, css, open_tab }
+import ./clock
 import ./log { Call }
 import ./reading_back { complain, scrub_to }
 import ./replay { Day }
@@ -11,11 +12,14 @@ with Day = every_state()
 
 // In the seven minutes from 00:14, the Library's meter hasn't yet been heard from, is as expected,
 // is too warm, is cold by itself, has that call held by the trip, is silent, and is cooled by the
-// trip. It calls in each of them.
+// trip. It calls in each of them, about just that minute.
 fn every_state() -> Days {
   var states =
     steady(1) + [794, 830, 700, 496].flat_map(library_reads) + steady(1) + library_reads(496)
-  for edit entry in states { entry.call = Call { from: :library, words: "Well?" } }
+  for i in 0..states.size {
+    states[i].call = Call { from: :library, words: "Well?", cold_since: clock.at(0, 14 + i) }
+  }
+
   day_starting(tripped(5) + steady(9) + states)
 }
 
@@ -110,14 +114,18 @@ test "a spell's trace gives only its status then, and a silent spell has none" {
 }
 
 test "a caller gets the right answer in each state" {
+  water = "Water from the 00:00 trip, about 49.6° at its coldest,"
+  due = "{water} is due at 00:18 if the flow holds."
+  here = "{water} has been there since 00:18, and clears at 00:23 if the flow holds."
+  silent = "The meter was silent for all of that time, so a fault can’t be ruled out."
+  van = "A job for the van, called for since 00:17."
   expect open_tab("/?at=01:00").texts(css(".diary .call small")).reversed() == [
-    "Their meter was silent, so the board couldn’t say.",
-    "Their meter showed no lack of heat.",
-    "Their meter showed no lack of heat.",
-    "What left at 23:59 didn’t explain it. A job for the van.",
-    "Their meter had read colder than it should, and the trip may have been hiding that. "
-      + "A job for the van.",
-    "Their meter was silent, so the board couldn’t say.",
-    "Their water left at 00:02, in the trip. It would pass.",
+    "{due} {silent}",
+    "{due} The meter showed no lack of heat.",
+    "{due} The meter read high, so it may be out.",
+    "{van} {due}",
+    "{van} The trip may be hiding the fault. {here}",
+    "{here} {silent}",
+    here,
   ]
 }
