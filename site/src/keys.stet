@@ -63,6 +63,13 @@ pub view Help() {
         "steady water shows it mended, or the meter falls silent. A silent meter is never judged "
         "either way."
       </p>
+      <p>
+        "When a tenant rings, " <b>"take a complaint"</b> ", and say which building has been cold "
+        "since when. It gives you an answer for them, and lists that time as spells of one status, "
+        "up to the minute on the clock. Choose a spell to trace its coldest reading. That trace "
+        "tells how things stood then, and closing it or moving the clock brings the complaint back. "
+        "The address keeps both, and choosing a call under “So far today” opens its complaint."
+      </p>
       <shortcuts.Sheet commands={commands}/>
       <footer><button on.click={@shows_help = false}>"Close"</button></footer>
     </dialog.Dialog>

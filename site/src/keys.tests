@@ -85,3 +85,11 @@ test "a complaint's fields keep their keys from the replay" {
   wait(1s)
   expect tab.texts(css(".play, .clock, aside h2, dialog h2")) == ["Play", "05:30", "Complaint"]
 }
+
+test "the help explains a complaint and its trace" {
+  tab = open_tab("/")
+  tab.click("Help")
+  for said in ["take a complaint", "Choose a spell to trace its coldest reading."] {
+    expect tab.has_text(css("dialog"), said)
+  }
+}

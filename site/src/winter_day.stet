@@ -48,7 +48,10 @@ const silences = [
 const calls = [
   (at(7, 0), Call { from: :heron_court, words: "The radiators have gone lukewarm." }),
   (at(7, 25), Call { from: :hill_school, words: "The classrooms won’t warm up." }),
-  (at(7, 50), Call { from: :almshouses, words: "It was chilly at six. Is all well?", cold_since: at(6, 0) }),
+  (
+    at(7, 50),
+    Call { from: :almshouses, words: "It was chilly at six. Is all well?", cold_since: at(6, 0) },
+  ),
   (at(15, 10), Call { from: :ferry_hotel, words: "Guests are asking for blankets." }),
   (at(22, 15), Call { from: :beacon_flats, words: "The bath is running tepid." }),
 ]
