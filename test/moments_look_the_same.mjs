@@ -40,7 +40,7 @@ function takeControl(frameLength) {
       // data_table makes up a UUID for its ids each time that the page loads.
       return `${name}=${value.replace(/\w{8}(-\w{4}){3}-\w{12}/, "UUID")}`;
     });
-    if (node instanceof HTMLInputElement) attributes.push(`holds=${node.value}`);
+    if (node.matches("input, .complaint select")) attributes.push(`holds=${node.value}`);
     const children = [...node.childNodes].map(describe).join("");
     return `\n<${node.tagName} ${attributes.filter(Boolean).sort().join(" ")}>${children}</>`;
   };
@@ -81,9 +81,9 @@ function assertSame(seen, played, where) {
 }
 
 await withTab(async tab => {
-  // The hotel's trace meets both trips, a fault and a silence.
-  for (const trace of ["", "&trace=ferry_hotel"]) {
-    const address = minute => `/?at=${clockText(minute)}${trace}`;
+  // The hotel's trace and its complaint meet both trips, a fault and a silence.
+  for (const panel of ["", "&trace=ferry_hotel", "&complaint=ferry_hotel&since=01:00"]) {
+    const address = minute => `/?at=${clockText(minute)}${panel}`;
     const look = minute => tab.run(lookAt, clockText(minute));
     const open = async minute => {
       await tab.visit(address(minute));

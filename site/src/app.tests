@@ -46,7 +46,7 @@ fn reach(hour: Int, minute: Int, way: Way) -> BrowserTab {
   tab
 }
 
-test "a moment looks the same however it's reached, and so does a trace of it" {
+test "a moment looks the same however it's reached, and so do its trace and a complaint" {
   set_time_limit(120s)
 
   // Just before these, a trip is crossing the town, a cold meter falls silent, and the second trip
@@ -57,6 +57,8 @@ test "a moment looks the same however it's reached, and so does a trace of it" {
   tab = reach(hour, minute, Way.all[each(0..Way.all.size)])
   expect time(tab) == shown and appearance(tab) == appearance(linked)
   for either in [tab, linked] { either.click("Trace Hill School") }
+  expect appearance(tab) == appearance(linked)
+  for either in [tab, linked] { either.click("Take a complaint") }
   expect appearance(tab) == appearance(linked)
 }
 
@@ -78,7 +80,14 @@ test "an appearance takes in each kind of drawing" {
 
 test "clicking about at random breaks nothing" {
   set_time_limit(120s)
-  tab = open_tab(each("/", "/?at=00:00&trace=fell_view", "/?at=23:59&trace=observatory"))
+  tab = open_tab(
+    each(
+      "/",
+      "/?at=00:00&trace=fell_view",
+      "/?at=23:59&trace=observatory",
+      "/?at=23:59&complaint=ferry_hotel&since=00:00",
+    )
+  )
   tab.set_frame_rate(4)
   tab.run_random_steps(40)
   expect tab.count(css("td.name")) == 16

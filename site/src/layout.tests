@@ -72,3 +72,57 @@ test "a link to a trace opens with its story in view" {
   tab.visit("/?at=07:00&trace=heron_court")
   expect is_in_view(tab, ".trace h2", 640) and is_in_view(tab, ".story", 640)
 }
+
+test "a long complaint comes into view and can all be reached, and from 800 pixels covers nothing" {
+  set_time_limit(120s)
+  width = each(390, 800, 1024, 1440)
+  tab = open_tab("/?at=23:59")
+  tab.resize(width, 640)
+  tab.click("Take a complaint")
+  wait(1s)
+  expect is_in_view(tab, ".complaint", 640)
+  tab.type("Building", "Ferry Hotel")
+  tab.type("Cold since", "00:00")
+  expect tab.count(css(".spells li")) == 9
+
+  // Hovering scrolls to an element, and fails if something else lies over it.
+  for part in List.filled_by(9, i => ".spells li:nth-child({i + 1})") + [".story"] {
+    tab.hover(css(part))
+    expect is_in_view(tab, part, 640) and not tab.overflows_horizontally(css(part))
+  }
+
+  panel = tab.bounding_box(css(".complaint"))
+  expect panel.x >= 0.0 and panel.x + panel.width <= F64(width)
+  expect not tab.overflows_horizontally(css("html, .complaint"))
+  if width >= 800 {
+    others = tab.bounding_boxes(css(".masthead, .timeline, .desk > section, .map"))
+    expect not others.any(other => other.overlaps(panel))
+    expect_one_row_each(tab)
+  }
+}
+
+test "a complaint comes into view from a call or a link, and so does its spell's trace" {
+  set_time_limit(120s)
+  tab = open_blank_tab()
+  tab.resize(each(390, 820, 1024, 1440), 640)
+  tab.visit("/?at=23:59&complaint=ferry_hotel&since=00:00")
+  expect is_in_view(tab, ".complaint h2", 640) and is_in_view(tab, ".story", 640)
+  tab.click(css(".spells li:last-child button"))
+  wait(1s)
+  expect is_in_view(tab, ".trace", 640)
+  for _ in 0..2 { tab.press("escape") }
+  tab.click(css(".diary b", text: "07:00"))
+  wait(1s)
+  expect is_in_view(tab, ".complaint", 640)
+}
+
+test "the complaint's button fits in the masthead at each of its layouts" {
+  set_time_limit(120s)
+  tab = open_tab("/")
+  for width in [360, 640, 641, 832, 833, 1152, 1153] {
+    tab.resize(width, 640)
+    button = tab.bounding_box("Take a complaint")
+    expect not tab.bounding_boxes(css("hgroup, .controls, .clock")).any(it => it.overlaps(button))
+    expect not tab.overflows_horizontally(css("html, .masthead"))
+  }
+}

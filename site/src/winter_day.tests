@@ -1,4 +1,4 @@
-import test_tabs { open_tab }
+import test_tabs { css, open_tab }
 import ./meters
 import ./reading_back { appearance }
 import ./samples { Days }
@@ -77,6 +77,10 @@ test "the page is the same whatever comes later, even once that has been seen"
       tab.click("Trace {traced.title}")
     }
 
+    expect appearance(other) == appearance(real)
+    for tab in [real, other] { tab.click("Take a complaint") }
+    expect appearance(other) == appearance(real)
+    for tab in [real, other] { tab.click(css(".spells li:first-child button")) }
     expect appearance(other) == appearance(real)
     for tab in [real, other] { tab.close() }
   }
