@@ -160,9 +160,14 @@ fn call_notes(log: Log) -> List<Note> {
   claim every note in result { is_true(log, note) }
 
   var found = List<Note>()
-  for minute in clock.midnight..=log.now() {
+
+  // Each caller is answered from the log as it stood then. Going backward, one copy serves them
+  // all.
+  var then = copy log
+  for minute in reverse clock.midnight..=log.now() {
     call = log.entries[minute].call else continue
-    reply = complaint.from_call(call, minute).reply(log.until(minute))
+    then.rewind(minute)
+    reply = complaint.from_call(call, minute).reply(then)
     found.push(Note { minute, happening: :called(call, reply.text()) })
   }
 

@@ -45,7 +45,8 @@ test "a caller who names no time is answered for an hour, and one may name a tim
   }
 
   entries[62].call = Call { from: :library, words: "Well?", cold_since: clock.at(1, 3) }
-  replies = call_notes(from_midnight(entries + library_reads(794)))
+  replies = notes(from_midnight(entries + library_reads(794)))
+    .reversed()
     .filter_map(note => if note.happening is :called(_, reply) { reply } else { none })
   expect replies == [
     "The van was called for 00:00–00:01.",

@@ -62,6 +62,15 @@ pub fn Log.until(self, minute: DayMinute) -> Log {
   Log { entries: @entries[..=minute], pumped: @pumped[..=minute] }
 }
 
+// The same, without making a copy.
+pub fn Log.rewind(edit self, minute: DayMinute) {
+  require minute <= @now()
+  claim identical(self, (old self).until(minute))
+
+  @entries.truncate(minute + 1)
+  @pumped.truncate(minute + 1)
+}
+
 // Going on to a later minute and then coming back leaves no mark.
 pub proof fn detours_leave_no_mark(day: Log, later: DayMinute, minute: DayMinute) {
   require minute <= later <= day.now()

@@ -8,15 +8,22 @@ import ./trace_chart_view { TraceChart }
 import ./tracing { Sample, Trace }
 import ./words { degrees }
 
+// A spell's reading is shown as it stood in its own minute.
 pub view TracePanel(log: Log, traced: Traced, on.close) {
-  // A spell's reading is shown as it stood in its own minute.
-  live seen = if traced.coldest is some(minute) { log.until(minute) } else { log }
-  live found = tracing.latest(@seen, traced.building)
+  if traced.coldest is some(minute) {
+    <Latest log={log.until(minute)} building={traced.building} is_past on.close={on.close()}/>
+  } else {
+    <Latest log={log} building={traced.building} on.close={on.close()}/>
+  }
+}
+
+view Latest(log: Log, building: Building, is_past: Bool = false, on.close) {
+  live found = tracing.latest(log, building)
 
   <section id="trace" class="panel trace" aria-label="Trace">
     <header>
       <h2 id="trace-heading" tabindex="-1">
-        {traced.building.title}
+        {building.title}
         if @found is some(shown) {
           <span>
             if shown.meter.is_silent() { " last" }
@@ -32,10 +39,10 @@ pub view TracePanel(log: Log, traced: Traced, on.close) {
       <p id="story" class="story">
         "{shown.story()} "
         <strong class.cold={shown.meter.needs_van()}>
-          if traced.coldest is none { {shown.conclusion(log.now())} } else { {shown.past_status()} }
+          {if is_past { shown.past_status() } else { shown.conclusion(log.now()) }}
         </strong>
       </p>
-      <TraceChart log={@seen} shown={shown} on.pick={replay.jump(value, traced.building)}/>
+      <TraceChart log={log} shown={shown} on.pick={replay.jump(value, building)}/>
       <CallingPoints shown={shown}/>
     } else {
       <p id="story" class="story">
