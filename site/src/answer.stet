@@ -1,7 +1,7 @@
 // What a caller is told about the time from "Cold since" through the latest minute of a log.
 import ./clock { DayMinute }
 import ./log { Log, Tenths }
-import ./meters { Shortfall }
+import ./meters { Shortfall, is_called_for }
 import ./network { Building, Distance }
 import ./spells { Spell }
 import ./trips { Arrival, Trip }
@@ -22,22 +22,115 @@ pub type Answer {
   last_shortfall: Shortfall?,
 }
 
+// The van was wanted from its start up to its end, and in neither of the minutes round that.
+spec fn is_whole_call(log: Log, building: Building, call: VanCall) -> Bool {
+  end = call.end else log.now() + 1
+  call.start < end
+    and (call.end is none or end <= log.now())
+    and (every minute in call.start..end { is_called_for(log, building, minute) })
+    and not is_called_for(log, building, call.start - 1)
+    and not is_called_for(log, building, end)
+}
+
+// These are the calls that stood in any minute from `since` on, with their real times.
+spec fn are_all_calls(log: Log, building: Building, since: DayMinute, calls: [VanCall]) -> Bool {
+  (every call in calls {
+    is_whole_call(log, building, call) and (call.end else log.now() + 1) > since
+  })
+    and every minute in since..=log.now() {
+      not is_called_for(log, building, minute)
+        or any call in calls { call.start <= minute < (call.end else log.now() + 1) }
+    }
+}
+
+// The trip's water is still to come, or was there in one of these minutes.
+spec fn matters(log: Log, distance: Distance, since: DayMinute, trip: Trip) -> Bool {
+  water.departure(log, distance, log.now()) < trip.start or any minute in since..=log.now() {
+    trip.start <= water.departure(log, distance, minute) < (trip.end else log.entries.size)
+  }
+}
+
+spec fn are_all_visits(log: Log, distance: Distance, since: DayMinute, visits: [Visit]) -> Bool {
+  (every visit in visits {
+    trips.is_logged(log, visit.trip) and matters(log, distance, since, visit.trip)
+  })
+    and every trip in trips.find(log) {
+      not matters(log, distance, since, trip) or any visit in visits { visit.trip == trip }
+    }
+}
+
 pub fn Answer.new(log: Log, building: Building, since: DayMinute) -> Answer {
   require since <= log.now()
+  claim spells.are_all_spells(log, building, since, result.spells)
+  claim are_all_calls(log, building, since, result.calls)
+  claim are_all_visits(log, building.distance, since, result.visits)
+  claim result.is_held
+    == (is_called_for(log, building, log.now())
+      and not meters.reads_short(log, building, log.now()))
 
   found = spells.find(log, building, since)
   meter = meters.meter(log, building, log.now())
   Answer {
-    calls: found.filter_map(spell => van_call(log, building, spell)),
+    calls: van_calls(log, building, since, found),
     spells: found,
     is_held: meter is :reporting(_, :call_held),
-    visits: trips.find(log).filter_map(trip => visit(log, building.distance, since, trip)),
+    visits: visits(log, building.distance, since),
     last_shortfall: meter.last_shortfall(log, building),
   }
 }
 
+fn van_calls(log: Log, building: Building, since: DayMinute, found: [Spell]) -> List<VanCall> {
+  proved require since <= log.now() and spells.are_all_spells(log, building, since, found)
+  claim are_all_calls(log, building, since, result)
+
+  var calls = List<VanCall>()
+  for done, spell in found {
+    invariant every call in calls {
+      is_whole_call(log, building, call) and (call.end else log.now() + 1) > since
+    }
+
+    invariant every earlier in found[..done] {
+      earlier.status != :van_called_for or any call in calls {
+        call.start <= earlier.start and (call.end else log.now() + 1) == earlier.end
+      }
+    }
+
+    prove if done + 1 < found.size { spells.status_at(log, building, spell.end) != spell.status }
+    prove if spell.status == :van_called_for { not is_called_for(log, building, spell.end) }
+    if van_call(log, building, spell) is some(call) { calls.push(call) }
+  }
+
+  prove every minute in since..=log.now() {
+    if is_called_for(log, building, minute) {
+      spells.status_at(log, building, minute) == :van_called_for
+    }
+  }
+
+  calls
+}
+
+fn visits(log: Log, distance: Distance, since: DayMinute) -> List<Visit> {
+  require since <= log.now()
+  claim are_all_visits(log, distance, since, result)
+
+  trips.find(log).filter_map(trip => visit(log, distance, since, trip))
+}
+
 fn van_call(log: Log, building: Building, spell: Spell) -> VanCall? {
+  proved require spells.is_true(log, building, spell)
+  claim (result is none) == (spell.status != :van_called_for)
+  claim if result is some(call) {
+    call.start <= spell.start
+      and (call.end is none) == (spell.end > log.now())
+      and (call.end else log.now() + 1) == spell.end
+      and if not is_called_for(log, building, spell.end) { is_whole_call(log, building, call) }
+  }
+
   if spell.status != :van_called_for { return none }
+  prove every minute in spell.start..spell.end { is_called_for(log, building, minute) } by {
+    prove spells.status_at(log, building, minute) == :van_called_for
+  }
+
   end = if spell.end <= log.now() { spell.end } else { none }
   VanCall { start: meters.call_began(log, building, spell.start), end }
 }
@@ -45,14 +138,37 @@ fn van_call(log: Log, building: Building, spell: Spell) -> VanCall? {
 // It's none unless the trip's water is due, or was there in some minute from `since` on. A short
 // trip can go by between two minutes.
 fn visit(log: Log, distance: Distance, since: DayMinute, trip: Trip) -> Visit? {
+  require since <= log.now()
+  proved require trips.is_logged(log, trip)
+  claim (result is not none) == matters(log, distance, since, trip)
+  claim if result is some(found) { found.trip == trip }
+
   arrival = trip.arrival(log, distance)
+  prove every minute in since..=log.now() {
+    (water.departure(log, distance, minute) >= trip.start)
+        == (minute >= water.arrival(log, trip.start, distance))
+      and if trip.end is some(end) {
+        (water.departure(log, distance, minute) >= end)
+          == (minute >= water.arrival(log, end, distance))
+      }
+  }
+
   if arrival is :passed(came, cleared) and cleared <= max(came, since) { return none }
+  prove if arrival is :passed(came, _) {
+    trip.start
+      <= water.departure(log, distance, max(came, since))
+      < (trip.end else log.entries.size)
+  }
+
   left = trip.coldest_departure(log)
   coldest = water.cooled(log.entries[left].supply, water.arrival(log, left, distance) - left)
   Visit { trip, comes: water.arrival(log, trip.start, distance), arrival, coldest }
 }
 
 pub fn Answer.sentences(self) -> List<Text> {
+  claim result.has("The meter showed no lack of heat.")
+    == every spell in @spells { spell.status == :as_expected }
+
   var said = List<Text>()
   for call in @calls {
     if call.end is none {
@@ -82,6 +198,26 @@ pub fn Answer.sentences(self) -> List<Text> {
   }
 
   said
+}
+
+// A caller is never told of no lack of heat unless, in every one of those minutes, the meter sent a
+// reading of steady water that was within three degrees of what it should have been.
+pub proof fn no_caller_is_brushed_off(
+  log: Log,
+  building: Building,
+  since: DayMinute,
+  minute: DayMinute,
+) {
+  require since <= minute <= log.now()
+  require Answer(log, building, since).sentences().has("The meter showed no lack of heat.")
+  claim log.entries[minute].readings.get(building) is some(measured)
+    and -30 <= measured - water.should_be(log, building.distance, minute) <= 30
+
+  claim log.entries[water.departure(log, building.distance, minute)].boiler == :steady
+  claim not is_called_for(log, building, minute)
+
+  prove every spell in Answer(log, building, since).spells { spell.status == :as_expected }
+  prove spells.status_at(log, building, minute) == :as_expected
 }
 
 pub fn Answer.text(self) -> Text { @sentences().join(" ") }

@@ -128,7 +128,18 @@ pub proof fn trouble_is_always_listed(log: Log, building: Building, minute: DayM
         or note.happening == :already_silent(building))
   }
 
-  if news(log, building, minute) is none { trouble_is_always_listed(log, building, minute - 1) }
+  trouble_was_news(log, building, minute)
+}
+
+proof fn trouble_was_news(log: Log, building: Building, minute: DayMinute) {
+  require minute <= log.now() and state(log, building, minute) != :warm
+  claim any began in clock.midnight..=minute {
+    news(log, building, began) == Happening.ran_cold(building)
+      or news(log, building, began) == Happening.fell_silent(building)
+      or news(log, building, began) == Happening.already_silent(building)
+  }
+
+  if news(log, building, minute) is none { trouble_was_news(log, building, minute - 1) }
 }
 
 fn trip_notes(log: Log) -> List<Note> {
@@ -164,7 +175,13 @@ fn call_notes(log: Log) -> List<Note> {
   // Each caller is answered from the log as it stood then. Going backward, one copy serves them
   // all.
   var then = copy log
-  for minute in reverse clock.midnight..=log.now() {
+  for minute in reverse clock.midnight..log.now() + 1 {
+    invariant every note in found { is_true(log, note) }
+    invariant every later in minute..=log.now() {
+      log.entries[later].call is none
+        or any note in found { note.minute == later and note.happening is :called(_, _) }
+    }
+
     call = log.entries[minute].call else continue
     then.rewind(minute)
     reply = complaint.from_call(call, minute).reply(then)

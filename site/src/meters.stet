@@ -40,6 +40,27 @@ pub spec fn is_called_for(log: Log, building: Building, minute: Int) -> Bool {
     or (reads_a_trip(log, building, minute) and is_called_for(log, building, minute - 1))
 }
 
+// It has this minute's reading, if one was sent, and the verdict that the log bears out.
+pub spec fn is_fair(log: Log, building: Building, minute: DayMinute, meter: Meter) -> Bool {
+  require minute <= log.now()
+
+  sent = log.entries[minute].readings.get(building)
+  :reporting(reading, verdict) = meter else return sent is none
+  reading.minute == minute
+    and sent == reading.temperature
+    and if reads_short(log, building, minute) {
+      verdict == :cold_by_itself
+    } else if is_called_for(log, building, minute) {
+      verdict == :call_held
+    } else if reading.temperature > water.should_be(log, building.distance, minute) + 30 {
+      verdict == :too_warm
+    } else if reads_a_trip(log, building, minute) {
+      verdict == :cooled_by_trip
+    } else {
+      verdict == :as_expected
+    }
+}
+
 // A building's meter as it stood in this minute.
 pub fn meter(log: Log, building: Building, minute: DayMinute) -> Meter {
   require minute <= log.now()
@@ -51,6 +72,7 @@ pub fn meter(log: Log, building: Building, minute: DayMinute) -> Meter {
     reading.minute == minute and sent == reading.temperature
   }
 
+  claim is_fair(log, building, minute, result)
   claim result.needs_van() == is_called_for(log, building, minute)
   claim (result is :reporting(_, :cold_by_itself)) == reads_short(log, building, minute)
 
@@ -81,6 +103,7 @@ pub fn Meter.next(self, log: Log, building: Building, minute: DayMinute) -> Mete
   proved require @needs_van() == is_called_for(log, building, minute - 1)
   claim result.needs_van() == is_called_for(log, building, minute)
   claim result.is_silent() == not log.entries[minute].readings.has(building)
+  claim is_fair(log, building, minute, result)
 
   temperature = log.entries[minute].readings.get(building) else return :silent(@latest())
   reading = Reading { minute, temperature }
@@ -118,10 +141,25 @@ fn had_call(log: Log, building: Building, until: Int) -> Bool {
 // The first minute of the call for the van that stood in this minute.
 pub fn call_began(log: Log, building: Building, stood: DayMinute) -> DayMinute {
   require stood <= log.now()
+  proved require is_called_for(log, building, stood)
+  claim result <= stood and not is_called_for(log, building, result - 1)
+  claim every minute in result..=stood { is_called_for(log, building, minute) }
 
   // Only a short reading begins a call, so it's the earliest of them since the van was last free.
   var began = stood
-  for minute in reverse clock.midnight..=stood {
+  for minute in reverse clock.midnight..stood + 1 {
+    invariant began <= stood and minute - 1 <= began
+    invariant every later in began..=stood { is_called_for(log, building, later) }
+    invariant every held in minute..began {
+      is_called_for(log, building, held) == is_called_for(log, building, minute - 1)
+    }
+
+    invariant if began < minute {
+      began == stood
+    } else {
+      reads_short(log, building, began) or is_called_for(log, building, minute - 1)
+    }
+
     temperature = log.entries[minute].readings.get(building) else break
     verdict = judge(log, building, Reading { minute, temperature }, was_called_for: true)
     if verdict == :cold_by_itself { began = minute } else if verdict != :call_held { break }
@@ -204,5 +242,16 @@ pub proof fn no_van_for_the_plants_fault(log: Log, building: Building, measured:
   require measured >= water.journey(log, building.distance, log.now()).left_at >= 50
   claim if meter(log, building, log.now()).needs_van() {
     reads_a_trip(log, building, log.now()) and is_called_for(log, building, log.now() - 1)
+  }
+}
+
+// Looking back at a minute finds the call that stood at the time.
+pub proof fn hindsight_changes_no_call(log: Log, building: Building, minute: Int, cut: DayMinute) {
+  require minute <= cut <= log.now()
+  claim is_called_for(log.until(cut), building, minute) == is_called_for(log, building, minute)
+
+  if minute >= clock.midnight {
+    water.hindsight_changes_no_journey(log, building.distance, minute, cut)
+    hindsight_changes_no_call(log, building, minute - 1, cut)
   }
 }

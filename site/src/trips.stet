@@ -103,6 +103,11 @@ pub fn Trip.arrival(self, log: Log, distance: Distance) -> Arrival {
 // The minute in which the trip's coldest water has left so far, and the earliest on a tie.
 pub fn Trip.coldest_departure(self, log: Log) -> Int {
   require 0 <= @start < (@end else log.entries.size) <= log.entries.size
+  claim @start <= result < (@end else log.entries.size)
+  claim every minute in @start..(@end else log.entries.size) {
+    log.entries[result].supply <= log.entries[minute].supply
+      and (minute >= result or log.entries[result].supply < log.entries[minute].supply)
+  }
 
   var coldest = @start
   for minute in @start..(@end else log.entries.size) {

@@ -103,3 +103,15 @@ pub proof fn forecasts_follow_the_flow(log: Log, before: DayMinute, left: Int, d
   claim if due < was_due { log.latest().flow > log.entries[before].flow }
   claim if due > was_due { log.latest().flow < log.entries[before].flow }
 }
+
+// What's played later has no bearing on where earlier water came from.
+pub proof fn hindsight_changes_no_journey(
+  log: Log,
+  distance: Distance,
+  arrived: DayMinute,
+  cut: DayMinute,
+) {
+  require arrived <= cut <= log.now()
+  claim departure(log.until(cut), distance, arrived) == departure(log, distance, arrived)
+  claim should_be(log.until(cut), distance, arrived) == should_be(log, distance, arrived)
+}
