@@ -95,8 +95,8 @@ fn van_calls(log: Log, building: Building, since: DayMinute, found: [Spell]) -> 
       }
     }
 
+    // A call ends with its spell, since the next minute has another status.
     prove if done + 1 < found.size { spells.status_at(log, building, spell.end) != spell.status }
-    prove if spell.status == :van_called_for { not is_called_for(log, building, spell.end) }
     if van_call(log, building, spell) is some(call) { calls.push(call) }
   }
 
@@ -127,9 +127,7 @@ fn van_call(log: Log, building: Building, spell: Spell) -> VanCall? {
   }
 
   if spell.status != :van_called_for { return none }
-  prove every minute in spell.start..spell.end { is_called_for(log, building, minute) } by {
-    prove spells.status_at(log, building, minute) == :van_called_for
-  }
+  prove every minute in spell.start..spell.end { is_called_for(log, building, minute) }
 
   end = if spell.end <= log.now() { spell.end } else { none }
   VanCall { start: meters.call_began(log, building, spell.start), end }
@@ -144,16 +142,9 @@ fn visit(log: Log, distance: Distance, since: DayMinute, trip: Trip) -> Visit? {
   claim if result is some(found) { found.trip == trip }
 
   arrival = trip.arrival(log, distance)
-  prove every minute in since..=log.now() {
-    (water.departure(log, distance, minute) >= trip.start)
-        == (minute >= water.arrival(log, trip.start, distance))
-      and if trip.end is some(end) {
-        (water.departure(log, distance, minute) >= end)
-          == (minute >= water.arrival(log, end, distance))
-      }
-  }
-
   if arrival is :passed(came, cleared) and cleared <= max(came, since) { return none }
+
+  // If it has passed, this is the first of those minutes in which it was there.
   prove if arrival is :passed(came, _) {
     trip.start
       <= water.departure(log, distance, max(came, since))
@@ -216,7 +207,6 @@ pub proof fn no_caller_is_brushed_off(
   claim log.entries[water.departure(log, building.distance, minute)].boiler == :steady
   claim not is_called_for(log, building, minute)
 
-  prove every spell in Answer(log, building, since).spells { spell.status == :as_expected }
   prove spells.status_at(log, building, minute) == :as_expected
 }
 

@@ -176,7 +176,6 @@ fn call_notes(log: Log) -> List<Note> {
   // all.
   var then = copy log
   for minute in reverse clock.midnight..log.now() + 1 {
-    invariant every note in found { is_true(log, note) }
     invariant every later in minute..=log.now() {
       log.entries[later].call is none
         or any note in found { note.minute == later and note.happening is :called(_, _) }

@@ -250,8 +250,5 @@ pub proof fn hindsight_changes_no_call(log: Log, building: Building, minute: Int
   require minute <= cut <= log.now()
   claim is_called_for(log.until(cut), building, minute) == is_called_for(log, building, minute)
 
-  if minute >= clock.midnight {
-    water.hindsight_changes_no_journey(log, building.distance, minute, cut)
-    hindsight_changes_no_call(log, building, minute - 1, cut)
-  }
+  if minute >= clock.midnight { hindsight_changes_no_call(log, building, minute - 1, cut) }
 }

@@ -106,10 +106,6 @@ pub fn find(log: Log, building: Building, since: DayMinute) -> List<Spell> {
       last.end == spell.start and last.status != spell.status
     }
 
-    invariant every earlier in since..spell.start {
-      any done in found { done.start <= earlier < done.end }
-    }
-
     meter = meter.next(log, building, minute)
     next = one_minute(log, building, minute, meter)
     if next.status == spell.status {
