@@ -82,7 +82,8 @@ aside text {
 .spells { border-top: 1px solid var(--border) }
 .spells li > * {
   display: grid;
-  grid-template-columns: 5.75rem 1fr auto;
+  grid-template-columns: 5.4rem 1fr auto;
+  gap: 0.35rem;
   align-items: baseline;
   padding: 0.35rem 0.25rem;
   outline-offset: -2px;

@@ -91,6 +91,10 @@ test "a long complaint comes into view and can all be reached, and from 800 pixe
     expect is_in_view(tab, part, 640) and not tab.overflows_horizontally(css(part))
   }
 
+  // A silent spell isn't a button, and has to line up with those that are.
+  statuses = tab.bounding_boxes(css(".spells b + span"))
+  expect statuses.all(status => status.x == statuses[0].x)
+
   panel = tab.bounding_box(css(".complaint"))
   expect panel.x >= 0.0 and panel.x + panel.width <= F64(width)
   expect not tab.overflows_horizontally(css("html, .complaint"))
