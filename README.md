@@ -1,13 +1,13 @@
 # Heat Arrivals Board
 
-An invented winter day on a district heating network, replayed as an arrivals board. Each of sixteen buildings has a line that says when its present water left the plant, how warm it should be and how warm it is. A boiler trip runs down the board as a row of expected arrivals. A building that's cold for a reason of its own turns blue, and that's where the van goes.
+An invented winter day on a district heating network, replayed as an arrivals board. Each of sixteen buildings has a line that says when its present water left the plant, how warm it should be and how warm it is. A boiler trip runs down the board as a row of expected arrivals. A building that's cold for a reason of its own turns blue, and that's where the van goes. When a tenant rings, the operator takes a complaint, and gets an answer for the whole time that they've been cold.
 
 It's a web page with no server, written in Stet. Stet's pages are experimental, and this one has only been tried in Chromium.
 
     stet run --watch       # serves the page, with Node 22.15 or later
     stet test              # runs the tests, a few of which need Chromium
     stet test --scripts    # also checks the built site, with Node and Chromium
-    slow/every_minute.sh   # compares every minute of the day, in about two minutes
+    slow/every_minute.sh   # compares every minute of the day, in about four minutes
     stet prove             # proves the claims
     stet release           # writes the site to site/dist
 
@@ -23,24 +23,25 @@ It's a web page with no server, written in Stet. Stet's pages are experimental, 
 
 ## What a complaint says
 
-- **It runs from "Cold since" through the clock's minute, and follows the clock.** It opens on the traced building or else Town Baths, since an hour ago but not before 00:00. Its panel is placed as a trace is. A time is written as 06:00 or 6:00. One that's unreadable, or hasn't come yet, gets a sentence that says so, and no spells or answer.
+- **It runs from "Cold since" through the clock's minute, and follows the clock.** It opens on the traced building or else Town Baths, since an hour ago but not before 00:00. Pressing the button again starts a new one. Its panel is placed as a trace is. A time is written as 06:00 or 6:00, and is always today's. One that's unreadable, or hasn't come yet, gets a sentence that says so, and no spells or answer.
 - **Its spells are the longest runs of one status,** earliest first: "As expected", "Cool from trip", "Van called for" (held calls too), "Reads high", "Silent" or "Silent, in a trip's water". Each ends at the next one's first minute, or "now". Unless it's silent, it has its coldest reading, the earliest on a tie.
 - **Its answer has each of these that applies, in this order.** The times are the real ones, even before "Cold since".
   1. A call for the van that stands, and that the trip may be hiding the fault if it's held.
   2. Each ended call that stood in any of those minutes.
-  3. Each trip whose water was there in any of those minutes, or is due. Its figure is the trip's coldest departure, the earliest on a tie, cooled for its real or forecast journey. Until the boiler is steady, that's the coldest "so far", and there's no clearing time.
+  3. Each trip whose water was there in any of those minutes, or is due. Its figure is the trip's coldest departure, the earliest on a tie, cooled for its real or forecast journey. Until the boiler is steady, that's the coldest "so far", and there's no clearing time. A trip whose water went by between two minutes is left out once it has passed.
   4. That the meter read high.
   5. That it was silent for some or all of that time, and if it's silent now, a short last reading.
   6. That it showed no lack of heat, just when every minute was "As expected".
-- **A spell's trace is history.** It's of the spell's coldest reading, says what its status was then, and gives no orders about the van. It leaves the clock alone, and moving the clock closes it. Any trace takes the complaint's place until it's closed.
+- **A spell's trace is history.** It's of the spell's coldest reading, says what its status was then, and gives no orders about the van. It leaves the clock alone, and moving the clock closes it. Its stops and its chart go to their own minutes, as any trace's do. Any trace takes the complaint's place until it's closed, and Escape closes the trace first.
 - **The day's callers get the same answer, as of the minute they rang.** Almshouses was cold since 06:00, and any other since an hour before.
 
 ## Using it
 
 - **Play, pause, or drag along the timeline.** The page opens at 05:30, with a trip on its way and the morning rush to come. A tenant calls at seven, and there's more in the afternoon and evening.
 - **Choose a line, or a building on the map,** to trace its reading back to the plant. Click the trace's chart for an earlier reading, or one of its stops to go to that minute.
-- **Choose an event under "So far today"** to go back to it. The browser's Back button returns.
-- **Share a moment** by its address, such as `?at=07:00&trace=heron_court`.
+- **Take a complaint,** choose the building, and say since when it has been cold. Choose one of its spells to trace the coldest reading.
+- **Choose an event under "So far today"** to go back to it. A call opens its complaint. The browser's Back button returns.
+- **Share a moment** by its address, such as `?at=07:00&trace=heron_court` or `?at=10:00&complaint=hill_school&since=06:00`. A spell's trace adds `&trace=hill_school&reading=06:42`, and a `reading` that wasn't sent or hasn't been played is ignored.
 - **Press ?** for help and the keyboard's shortcuts.
 
 ## What was invented
@@ -49,23 +50,23 @@ It's a web page with no server, written in Stet. Stet's pages are experimental, 
 - Meters read once a minute, so water that left at a low flow can go by unread at a higher one. A trace then says "between readings" for that stop.
 - A forecast assumes that the present flow will hold. It knows nothing of the usual morning rush, and gives no end for a trip until the boiler is steady again.
 - Meters report every minute, and one that misses a minute is silent. That holds even if it was cold when last heard from. The headline gives no all-clear while any meter is silent.
-- Scrubbing, stepping, tracing and opening the help all pause the replay.
+- Scrubbing, stepping, tracing, taking a complaint and opening the help all pause the replay.
 
 ## The rules, and how they're kept
 
-The proofs are about the functions that work out the board, a trace and the list of events, for any day's log, and for calls that return. Passing them the right log, and all that's drawn or put into words from their answers, is only tested, apart from what's said of the headline below.
+The proofs are about the functions that work out the board, a trace, a complaint and the list of events, for any day's log, and for calls that return. Passing them the right log, and all that's drawn or put into words from their answers, is only tested, apart from what's said below of the headline and of "no lack of heat".
 
 **A moment looks identical however it's reached.**
 
 - Proved: the log for a minute is the same whether or not it was cut from a later one.
 - Refused by the compiler: any use of random numbers, today's date and time, storage or HTTP by the page's own code.
-- Only tested: the whole document, apart from the Play button, is the same after playing or scrubbing at every fifth minute, and after opening a link at every hour. slow/every_minute.sh plays and scrubs to all 1,440. Stepping, changing speed, closing a trace and the Back button are compared at three times of day.
+- Only tested: the whole document, apart from the Play button, is the same after playing or scrubbing at every fifth minute, and after opening a link at every hour. That's with the list of events, a trace and a complaint in turn. slow/every_minute.sh plays and scrubs to all 1,440. Stepping, changing speed, closing a trace and the Back button are compared at three times of day, and a spell's trace with its link at one.
 
 **Predictions use only what has been played.**
 
 - Proved: two days that agree up to a minute give identical logs for it, so nothing worked out from one can depend on what comes later.
 - Refused by the compiler: reading the invented day from any module but replay.stet.
-- Only tested: that replay.stet gives out just the part that has been played. At four minutes, the page is compared with one whose day goes on differently.
+- Only tested: that replay.stet gives out just the part that has been played. At four minutes, the page is compared with one whose day goes on differently, and so are a trace, a complaint and a spell's trace.
 
 **A silent meter shows its last reading's age, and is never judged.**
 
@@ -92,7 +93,17 @@ The proofs are about the functions that work out the board, a trace and the list
 - Proved: each event happened in its minute, and the latest comes first. The list has every start and end of a trip, every call today, and every minute in which a meter went between silent, called for and neither. One that's silent or short at 00:00 is listed then.
 - Only tested: the wording, the answers to callers, and that nothing is listed twice. What's said of a meter or to a caller is checked against the figures, in and out of a trip.
 
-**A trace covers nothing.** This is only tested, at 07:00 and eight widths from 800 to 1,440 pixels.
+**Every minute of a complaint is in exactly one spell, which agrees with the building's line.**
+
+- Proved: the spells run from "Cold since" through the clock's minute with no gap or overlap, and neighbors differ in status. Each minute of a spell has the status that the line had when the clock stood there, with "Send the van" as "Van called for", and a silence in a trip's water just when the line had a trip here. A spell has a reading just when it isn't silent, and that's its coldest, the earliest on a tie.
+- Only tested: reading "Cold since", the statuses' labels, how spells are shown, and their traces. The invented day's spells are compared with the board for every building and minute.
+
+**A caller is never told of no lack of heat if any minute was cold, high or silent.**
+
+- Proved: the answer has the sentence "The meter showed no lack of heat." just when every spell is "As expected". Then every one of those minutes had a reading of steady water, within 3.0° of what it should be, and no call for the van. The answer is written from each call that stood in any of those minutes, with its real start and end, from each trip whose water was there or is due, and from no others.
+- Only tested: the other sentences and their order, a trip's times and figure, and that the day's callers are answered as of their own minute. Whole answers and their spells are compared with a slow model, on made-up nights.
+
+**A trace or a complaint covers nothing.** This is only tested: a trace at 07:00 and eight widths from 800 to 1,440 pixels, and a complaint of nine spells at three.
 
 **The replay keeps its pace.** This is only tested: it plays at the chosen speed at 4 or 120 frames a second, and a hidden tab doesn't leap ahead.
 
@@ -102,14 +113,16 @@ Where the compiler hasn't proved them, indexes, overflow, `require` lines and th
 
 It's all in site/src, with the styles in site/. The scripts in test/ drive Chromium themselves, since a page test can't read a color or the whole document.
 
-- **The rules** have no vars or views: `clock`, `network`, `log`, `water`, `meters`, `trips`, `board`, `advice`, `tracing` and `diary`, with `words` and `chart` to help show them.
+- **The rules** have no vars or views: `clock`, `network`, `log`, `water`, `meters`, `trips`, `board`, `advice`, `tracing`, `spells`, `answer`, `complaint` and `diary`, with `words` and `chart` to help show them.
 - **The day** is made up in `winter_day`. It reaches the replay through the port `Day`, so a test can put another in its place.
-- **The state** is in `replay`: the minute, the speed, whether it's playing and what's traced.
+- **The state** is in `replay`: the minute, the speed, whether it's playing, what's traced and the complaint that's open.
 - **The views** are `app`, `keys` and the files that end in `_view`.
 
 The page uses Stet's look, data_table, dialog, shortcuts and icons. The table doesn't sort, since its order by distance is what makes a trip run down it. These parts were left out:
 
-- dialog's Sheet for the trace, because it's modal, and the replay has to stay usable beside a trace.
+- dialog's Sheet for a trace or a complaint, because it's modal, and the replay has to stay usable beside them.
+- data_table for the spells, which are a list of buttons like the events and a trace's stops, with no headings and nothing to sort.
+- combobox for a complaint's building, because sixteen names fit in a plain select.
 - relative_time, because it goes by the real clock and not the replay's.
 - tree_view and zoomable for the network, because the map shows water along the pipes and fits whole.
 - panes, because the board's columns need a set width, and tooltips, because the help says the same on a touch screen too.
