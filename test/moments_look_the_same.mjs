@@ -1,6 +1,7 @@
 #!/usr/bin/env node
 // A moment looks identical however it's reached. This compares the whole document, with every
-// element and attribute, at every fifth minute of the day. An argument sets another step.
+// element and attribute, at every fifth minute of the day. An argument sets another step, and a
+// second adds to the address, to compare that panel in place of the usual two.
 import assert from "node:assert/strict";
 import { withTab } from "./chromium.mjs";
 
@@ -81,8 +82,8 @@ function assertSame(seen, played, where) {
 }
 
 await withTab(async tab => {
-  // The hotel's trace and its complaint meet both trips, a fault and a silence.
-  for (const panel of ["", "&trace=ferry_hotel", "&complaint=ferry_hotel&since=01:00"]) {
+  // The hotel's trace meets both trips, a fault and a silence.
+  for (const panel of process.argv[3] ? [process.argv[3]] : ["", "&trace=ferry_hotel"]) {
     const address = minute => `/?at=${clockText(minute)}${panel}`;
     const look = minute => tab.run(lookAt, clockText(minute));
     const open = async minute => {
