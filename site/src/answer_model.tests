@@ -5,6 +5,7 @@ import ./answer { Answer }
 import ./clock { midnight }
 import ./log { Boiler, Entry, Log }
 import ./samples { steady }
+import ./tally { Tally }
 import ./words { degrees }
 
 // Town Baths is 45,000 liters out, so its water takes from one to five minutes.
@@ -165,6 +166,37 @@ fn of_the_meter(entries: [Entry], since: Int) -> List<Text> {
   said
 }
 
+fn added_up(entries: [Entry], since: Int) -> Text {
+  statuses = List.filled_by(entries.size - since, i => status_at(entries, since + i))
+  own = statuses.count(status => status == van)
+  trip = statuses.count(status => status == "Cool from trip")
+  good = statuses.count(status => status == "As expected")
+  other = statuses.size - own - trip - good
+  if other == statuses.size { return "None of that time can be judged." }
+
+  var said = List<Text>()
+  if own > 0 and trip > 0 {
+    said.push(
+      "Short of heat for {clock.span(own + trip)}: {clock.span(own)} from its own fault, and "
+        + "{clock.span(trip)} from a trip."
+    )
+  } else if own + trip > 0 {
+    cause = if own > 0 { "its own fault" } else { "a trip" }
+    said.push("Short of heat for {clock.span(own + trip)}, from {cause}.")
+  }
+
+  var percent = 100
+  while percent * statuses.size > good * 100 { percent -= 1 }
+  if other == 0 {
+    said.push("Good heat for {percent}% of the time.")
+  } else {
+    if good > 0 { said.push("Good heat for at least {percent}% of the time.") }
+    said.push("The other {clock.span(other)} can’t be judged.")
+  }
+
+  said.join(" ")
+}
+
 test "the spells and the answer agree with a slow model" (moments: List<Moment>) {
   set_time_limit(120s)
 
@@ -175,6 +207,7 @@ test "the spells and the answer agree with a slow model" (moments: List<Moment>)
     found = Answer(log, :town_baths, since)
     said = of_the_van(entries, since) + of_trips(entries, since) + of_the_meter(entries, since)
     expect found.text() == said.join(" ")
+    expect Tally(found.spells).text() == added_up(entries, since)
 
     spells = runs(since, log.now(), minute => status_at(entries, minute))
     expect found.spells.size == spells.size
