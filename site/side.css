@@ -79,6 +79,7 @@ aside text {
 .complaint .fields { display: grid; grid-template-columns: 1fr 6.5rem; gap: 0.75rem; margin-top: 0.6rem }
 .complaint :is(select, input) { width: 100%; min-width: 0 }
 .complaint .footnote { padding-inline: 0.25rem }
+.tally { margin-bottom: 0.6rem; font-weight: 700; line-height: 1.4 }
 .spells { border-top: 1px solid var(--border) }
 .spells li > * {
   display: grid;
@@ -88,6 +89,9 @@ aside text {
   padding: 0.35rem 0.25rem;
   outline-offset: -2px;
 }
+
+/* A link scrolls as far as the answer, and this brings in the line below it too. */
+.complaint .story { scroll-margin-bottom: 5.5rem }
 
 .diary li, .spells li { border-bottom: 1px solid var(--border) }
 .diary button {

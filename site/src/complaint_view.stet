@@ -1,4 +1,4 @@
-// The panel that takes a complaint, and shows its answer and its spells.
+// The panel that takes a complaint, and shows its answer, its total and its spells.
 import icons { Icon }
 import ./clock
 import ./complaint { Complaint }
@@ -6,6 +6,7 @@ import ./log { Log }
 import ./network { Building }
 import ./replay
 import ./spells { Spell }
+import ./tally { Tally }
 import ./words { degrees }
 
 pub view ComplaintPanel(log: Log, taken: Complaint) {
@@ -44,6 +45,7 @@ pub view ComplaintPanel(log: Log, taken: Complaint) {
     </div>
     <p id="story" class="story">{@reply.text()}</p>
     if @reply is :answered(answer) {
+      <p class="tally">{Tally(answer.spells).text()}</p>
       <ol class="spells" aria-label="Spells">
         for spell in answer.spells {
           <li>

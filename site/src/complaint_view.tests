@@ -1,4 +1,4 @@
-import test_tabs { css, open_tab, wait }
+import test_tabs { BrowserTab, css, open_tab, wait }
 import ./reading_back { complain, complaint, open_at, scrub_to, time }
 
 with test_tabs
@@ -109,4 +109,70 @@ test "a complaint takes the focus, and gives it back with the list of events whe
   expect tab.is_focused(css(".complaint h2"))
   tab.click("Close the complaint")
   expect tab.texts(css("aside h2")) == ["So far today"] and tab.is_focused("Take a complaint")
+}
+
+fn tally(tab: BrowserTab) -> List<Text> { tab.texts(css(".tally")) }
+
+const all_good = "Good heat for 100% of the time."
+
+test "the time short of heat lies between the answer and the spells, and follows the clock" {
+  tab = open_at(7, 0)
+  complain(tab, :heron_court, "06:00")
+  expect tab.texts(css(".story + .tally:has(+ .spells)"))
+    == ["Short of heat for 7 min, from a trip. Good heat for 88% of the time."]
+  scrub_to(tab, 7, 6)
+  expect tally(tab) == ["Short of heat for 12 min, from a trip. Good heat for 82% of the time."]
+  tab.type("Cold since", "07:06")
+  expect tally(tab) == [all_good]
+}
+
+test "a trip's water adds nothing while the van is called for, and has its own minutes otherwise" {
+  tab = open_at(10, 0)
+  complain(tab, :hill_school, "06:00")
+  expect tally(tab)
+    == ["Short of heat for 3 h 10 min, from its own fault. Good heat for 21% of the time."]
+  scrub_to(tab, 23, 59)
+  tab.type("Cold since", "00:00")
+  expect tally(tab) == [
+    "Short of heat for 3 h 31 min: 3 h 10 min from its own fault, and 21 min from a trip. "
+      + "Good heat for 85% of the time.",
+  ]
+}
+
+test "a call's minutes from before the complaint aren't counted, though the answer has its start" {
+  tab = open_at(7, 0)
+  complain(tab, :hill_school, "06:30")
+  expect tally(tab)
+    == ["Short of heat for 31 min, from its own fault. Good heat for 0% of the time."]
+  expect complaint(tab)[1].contains("called for since 06:09")
+}
+
+test "the minute of “Cold since” is counted, and the one before it isn't" {
+  tab = open_at(20, 27)
+  complain(tab, :town_baths, "05:26")
+  expect tally(tab) == ["Short of heat for 1 min, from a trip. Good heat for 99% of the time."]
+  tab.type("Cold since", "05:27")
+  expect tally(tab) == [all_good]
+}
+
+test "water that's still due counts for nothing" {
+  tab = open_at(4, 50)
+  complain(tab, :fell_view, "04:00")
+  expect complaint(tab)[1].contains("is due") and tally(tab) == [all_good]
+}
+
+test "a time that hasn't come, or can't be read, has nothing added up" {
+  tab = open_at(7, 0)
+  complain(tab, :library, "08:00")
+  expect tally(tab).is_empty()
+  tab.type("Cold since", "")
+  expect tally(tab).is_empty()
+  tab.type("Cold since", "08:00")
+  scrub_to(tab, 8, 0)
+  expect tally(tab) == [all_good]
+}
+
+test "a caller whose meter was silent throughout is given no share of good heat" {
+  tab = open_tab("/?at=07:50&complaint=almshouses&since=06:00")
+  expect tally(tab) == ["None of that time can be judged."]
 }

@@ -1,5 +1,6 @@
 // Where the board and a trace lie, in windows of each size.
 import test_tabs { BrowserTab, css, open_blank_tab, open_tab, wait }
+import ./reading_back { complain }
 
 with test_tabs
 
@@ -103,6 +104,26 @@ test "a long complaint comes into view and can all be reached, and from 800 pixe
     expect not others.any(other => other.overlaps(panel))
     expect_one_row_each(tab)
   }
+}
+
+test "the whole of the time short of heat can be read, with no scrolling sideways" {
+  set_time_limit(120s)
+  tab = open_blank_tab()
+  tab.resize(each(390, 800, 1440), 640)
+  is_linked = each(true, false)
+  if is_linked {
+    tab.visit("/?at=23:59&complaint=hill_school&since=00:00")
+  } else {
+    tab.visit("/?at=23:59")
+    complain(tab, :hill_school, "00:00")
+    wait(1s)
+  }
+
+  expect tab.has_text(css(".tally"), "21 min from a trip. Good heat for 85% of the time.")
+  expect is_in_view(tab, ".tally", 640)
+  expect not tab.overflows_horizontally(css("html, .complaint, .tally"))
+  line = tab.bounding_box(css(".tally"))
+  expect not tab.bounding_boxes(css(".story, .spells")).any(other => other.overlaps(line))
 }
 
 test "a complaint comes into view from a call or a link, and so does its spell's trace" {
