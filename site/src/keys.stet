@@ -70,6 +70,12 @@ pub view Help() {
         "tells how things stood then, and closing it or moving the clock brings the complaint back. "
         "The address keeps both, and choosing a call under “So far today” opens its complaint."
       </p>
+      <p>
+        "The line above a complaint’s spells adds up the time " <b>"short of heat"</b>
+        ": from the building’s own fault while the van was called for, and from a trip while it "
+        "was only cool from that. The share of good heat is rounded down, and a minute when the "
+        "meter was silent or read high counts as neither short nor good."
+      </p>
       <shortcuts.Sheet commands={commands}/>
       <footer><button on.click={@shows_help = false}>"Close"</button></footer>
     </dialog.Dialog>

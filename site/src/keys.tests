@@ -93,3 +93,12 @@ test "the help explains a complaint and its trace" {
     expect tab.has_text(css("dialog"), said)
   }
 }
+
+test "the help explains the time short of heat" {
+  tab = open_tab("/")
+  tab.click("Help")
+  expect tab.has_text(
+    css("dialog"),
+    "adds up the time short of heat: from the building’s own fault",
+  )
+}
