@@ -1,14 +1,26 @@
 // A complaint's minutes, added up by whether the building had its heat and who pays if it didn't.
-import ./clock { span }
-import ./spells { Spell }
+import ./clock { DayMinute, span }
+import ./log { Log }
+import ./meters
+import ./network { Building }
+import ./spells { Spell, Status, status_at }
+import ./water
 
 // `unjudged` has the minutes in which the meter was silent or read high. Those show neither a lack
 // of heat nor good heat.
-pub type Tally { own_fault: Int = 0, trip: Int = 0, good: Int = 0, unjudged: Int = 0 }
+pub type Tally { own_fault: Size = 0, trip: Size = 0, good: Size = 0, unjudged: Size = 0 }
+
+spec fn length_of(found: [Spell], status: Status) -> Int {
+  found.sum(spell => if spell.status == status { spell.end - spell.start } else { 0 })
+}
 
 pub fn Tally.new(found: [Spell]) -> Tally {
+  claim result.adds_up(found)
+
   var tally = Tally {}
-  for spell in found {
+  for done, spell in found {
+    invariant tally.adds_up(found[..done])
+
     minutes = spell.end - spell.start
     match spell.status {
       :van_called_for => tally.own_fault += minutes
@@ -21,10 +33,26 @@ pub fn Tally.new(found: [Spell]) -> Tally {
   tally
 }
 
+spec fn Tally.adds_up(self, found: [Spell]) -> Bool {
+  @own_fault == length_of(found, :van_called_for)
+    and @trip == length_of(found, :cool_from_trip)
+    and @good == length_of(found, :as_expected)
+    and @unjudged
+      == length_of(found, :reads_high)
+        + length_of(found, :silent)
+        + length_of(found, :silent_in_trip)
+}
+
 fn Tally.minutes(self) -> Int { @own_fault + @trip + @good + @unjudged }
 
 // It's rounded down, so that a single bad minute in a day keeps it under 100.
-fn Tally.good_percent(self) -> Int { @good * 100 / @minutes() }
+fn Tally.good_percent(self) -> Int {
+  require @minutes() > 0
+  claim result * @minutes() <= @good * 100 < (result + 1) * @minutes()
+  claim (result == 100) == (@good == @minutes())
+
+  @good * 100 / @minutes()
+}
 
 fn Tally.shortage(self) -> Text? {
   short = "Short of heat for {span(@own_fault + @trip)}"
@@ -37,6 +65,8 @@ fn Tally.shortage(self) -> Text? {
 }
 
 fn Tally.the_rest(self) -> Text {
+  claim (result == "Good heat for 100% of the time.") == (@good == @minutes())
+
   if @unjudged == 0 { return "Good heat for {@good_percent()}% of the time." }
   if @unjudged == @minutes() { return "None of that time can be judged." }
 
@@ -48,4 +78,112 @@ fn Tally.the_rest(self) -> Text {
 pub fn Tally.text(self) -> Text {
   shortage = @shortage() else return @the_rest()
   "{shortage} {@the_rest()}"
+}
+
+// How many of the minutes in `from..to` had this status, going by the log a minute at a time.
+spec fn minutes_with(
+  log: Log,
+  building: Building,
+  from: DayMinute,
+  to: Int,
+  status: Status,
+) -> Int {
+  require to <= log.now() + 1
+  claim 0 <= result <= max(to - from, 0)
+  claim if result == to - from {
+    every minute in from..to { status_at(log, building, minute) == status }
+  }
+
+  if to <= from { return 0 }
+  minutes_with(log, building, from, to - 1, status)
+    + (if status_at(log, building, to - 1) == status { 1 } else { 0 })
+}
+
+// Each of the complaint's minutes is counted once, under its own status, and no other is.
+pub proof fn each_minute_is_counted_once(
+  log: Log,
+  building: Building,
+  since: DayMinute,
+  found: [Spell],
+  tally: Tally,
+) {
+  require since <= log.now() and spells.are_all_spells(log, building, since, found)
+  require Tally(found) == tally
+
+  spec end = log.now() + 1
+  claim tally.own_fault == minutes_with(log, building, since, end, :van_called_for)
+  claim tally.trip == minutes_with(log, building, since, end, :cool_from_trip)
+  claim tally.good == minutes_with(log, building, since, end, :as_expected)
+  claim tally.own_fault + tally.trip + tally.good + tally.unjudged == end - since
+
+  prove every status: Status {
+    length_of(found, status) == minutes_with(log, building, since, end, status)
+  } by {
+    spells_add_up(log, building, since, found, found.size, status)
+  }
+
+  each_minute_has_one_status(log, building, since, end)
+}
+
+// The share is never 100% unless, in every one of those minutes, the meter sent a reading of steady
+// water that was within three degrees of what it should have been.
+pub proof fn no_shortage_is_rounded_away(
+  log: Log,
+  building: Building,
+  since: DayMinute,
+  found: [Spell],
+  minute: DayMinute,
+) {
+  require since <= minute <= log.now() and spells.are_all_spells(log, building, since, found)
+  require Tally(found).good_percent() >= 100
+  claim log.entries[minute].readings.get(building) is some(measured)
+    and -30 <= measured - water.should_be(log, building.distance, minute) <= 30
+
+  claim log.entries[water.departure(log, building.distance, minute)].boiler == :steady
+  claim not meters.is_called_for(log, building, minute)
+
+  each_minute_is_counted_once(log, building, since, found, Tally(found))
+  prove status_at(log, building, minute) == :as_expected
+}
+
+proof fn spells_add_up(
+  log: Log,
+  building: Building,
+  since: DayMinute,
+  found: [Spell],
+  done: Int,
+  status: Status,
+) {
+  require since <= log.now() and spells.are_all_spells(log, building, since, found)
+  require 1 <= done <= found.size
+  claim length_of(found[..done], status)
+    == minutes_with(log, building, since, found[done - 1].end, status)
+
+  if done > 1 { spells_add_up(log, building, since, found, done - 1, status) }
+  spell_adds_its_minutes(log, building, since, found[done - 1], found[done - 1].end, status)
+}
+
+proof fn spell_adds_its_minutes(
+  log: Log,
+  building: Building,
+  since: DayMinute,
+  spell: Spell,
+  to: Int,
+  status: Status,
+) {
+  require spells.is_true(log, building, spell) and since <= spell.start <= to <= spell.end
+  claim minutes_with(log, building, since, to, status)
+    == minutes_with(log, building, since, spell.start, status)
+      + (if spell.status == status { to - spell.start } else { 0 })
+
+  if to > spell.start {
+    spell_adds_its_minutes(log, building, since, spell, to - 1, status)
+  }
+}
+
+proof fn each_minute_has_one_status(log: Log, building: Building, from: DayMinute, to: Int) {
+  require from <= to <= log.now() + 1
+  claim Status.all.sum(status => minutes_with(log, building, from, to, status)) == to - from
+
+  if to > from { each_minute_has_one_status(log, building, from, to - 1) }
 }
