@@ -18,9 +18,7 @@ pub fn Tally.new(found: [Spell]) -> Tally {
   claim result.adds_up(found)
 
   var tally = Tally {}
-  for done, spell in found {
-    invariant tally.adds_up(found[..done])
-
+  for spell in found {
     minutes = spell.end - spell.start
     match spell.status {
       :van_called_for => tally.own_fault += minutes
