@@ -187,3 +187,27 @@ test "a call can be held all day" with Day = endless_trip() {
   expect answers.size == 1_440
   expect answers.all(answer => answer.starts_with("A job for the van, called for since 00:00."))
 }
+
+// The boiler never trips, and the Library's meter goes from sound to short to silent, round and
+// round.
+fn flickering_library() -> Days {
+  var entries = invented_day()
+  for edit entry in entries { entry.boiler = :steady }
+  for minute in clock.midnight..=clock.last_minute by 3 {
+    entries[minute + 1].readings[:library] = 300
+    _ = entries[minute + 2].readings.swap_remove(:library)
+  }
+
+  Days { waiting: [entries] }
+}
+
+test "a day with a spell for every minute is added up" with Day = flickering_library() {
+  set_time_limit(120s)
+  tab = open_at(23, 59)
+  complain(tab, :library, "00:00")
+  expect tab.count(css(".spells li")) == 1_440
+  expect tab.texts(css(".tally")) == [
+    "Short of heat for 8 h 00 min, from its own fault. Good heat for at least 33% of the time. "
+      + "The other 8 h 00 min can’t be judged.",
+  ]
+}
