@@ -1,6 +1,6 @@
 # Heat Arrivals Board
 
-An invented winter day on a district heating network, replayed as an arrivals board. Each of sixteen buildings has a line that says when its present water left the plant, how warm it should be and how warm it is. A boiler trip runs down the board as a row of expected arrivals. A building that's cold for a reason of its own turns blue, and that's where the van goes. When a tenant rings, the operator takes a complaint, and gets an answer for the whole time that they've been cold.
+An invented winter day on a district heating network, replayed as an arrivals board. Each of sixteen buildings has a line that says when its present water left the plant, how warm it should be and how warm it is. A boiler trip runs down the board as a row of expected arrivals. A building that's cold for a reason of its own turns blue, and that's where the van goes. When a tenant rings, the operator takes a complaint, and gets an answer for the whole time that they've been cold, with the time short of heat added up for a rebate.
 
 It's a web page with no server, written in Stet. Stet's pages are experimental, and this one has only been tried in Chromium.
 
@@ -45,7 +45,7 @@ It's a web page with no server, written in Stet. Stet's pages are experimental, 
 
 - **Play, pause, or drag along the timeline.** The page opens at 05:30, with a trip on its way and the morning rush to come. A tenant calls at seven, and there's more in the afternoon and evening.
 - **Choose a line, or a building on the map,** to trace its reading back to the plant. Click the trace's chart for an earlier reading, or one of its stops to go to that minute.
-- **Take a complaint,** choose the building, and say since when it has been cold. Choose one of its spells to trace the coldest reading.
+- **Take a complaint,** choose the building, and say since when it has been cold. The line under its answer has the figures for a rebate. Choose one of its spells to trace the coldest reading.
 - **Choose an event under "So far today"** to go back to it. A call opens its complaint. The browser's Back button returns.
 - **Share a moment** by its address, such as `?at=07:00&trace=heron_court` or `?at=10:00&complaint=hill_school&since=06:00`. A spell's trace adds `&trace=hill_school&reading=06:42`, and a `reading` that wasn't sent or hasn't been played is ignored.
 - **Press ?** for help and the keyboard's shortcuts.
@@ -60,7 +60,7 @@ It's a web page with no server, written in Stet. Stet's pages are experimental, 
 
 ## The rules, and how they're kept
 
-The proofs are about the functions that work out the board, a trace, a complaint and the list of events, for any day's log, and for calls that return. Passing them the right log, and all that's drawn or put into words from their answers, is only tested, apart from what's said below of the headline and of "no lack of heat".
+The proofs are about the functions that work out the board, a trace, a complaint and the list of events, for any day's log, and for calls that return. Passing them the right log, and all that's drawn or put into words from their answers, is only tested, apart from what's said below of the headline, of "no lack of heat" and of "100%".
 
 **A moment looks identical however it's reached.**
 
@@ -109,6 +109,16 @@ The proofs are about the functions that work out the board, a trace, a complaint
 - Proved: the answer has the sentence "The meter showed no lack of heat." just when every spell is "As expected". Then every one of those minutes had a reading of steady water, within 3.0° of what it should be, and no call for the van. The answer is written from each call that stood in any of those minutes, with its real start and end, from each trip whose water was there or is due, and from no others.
 - Only tested: the other sentences and their order, a trip's times and figure, and that the day's callers are answered as of their own minute. Whole answers and their spells are compared with a slow model, on made-up nights.
 
+**The time short of heat counts no minute twice, and none from outside the complaint.**
+
+- Proved: the building's own fault has just as many minutes as were "Van called for" from "Cold since" through the clock's minute, a trip has those that were "Cool from trip", and good heat those that were "As expected". With the rest, which aren't judged, they add up to the complaint's length.
+- Only tested: how those figures are put into words, and where the line is shown. Whole lines are compared with the slow model, and the line is in view at 390, 800 and 1,440 pixels.
+
+**A building that was short of heat for even a minute is never shown 100%.**
+
+- Proved: the share is the good minutes' part of the whole, rounded down. It's 100, and the line's closing words are "Good heat for 100% of the time.", just when every minute was good. Then every one of those minutes had a reading of steady water, within 3.0° of what it should be, and no call for the van. So a silent meter or a high reading never gets 100% either.
+- Only tested: the wording of any other share, and that the page shows those words.
+
 **A trace or a complaint covers nothing.** This is only tested: a trace at 07:00 and eight widths from 800 to 1,440 pixels, and a complaint of nine spells at three.
 
 **The replay keeps its pace.** This is only tested: it plays at the chosen speed at 4 or 120 frames a second, and a hidden tab doesn't leap ahead.
@@ -119,7 +129,7 @@ Where the compiler hasn't proved them, indexes, overflow, `require` lines and th
 
 It's all in site/src, with the styles in site/. The scripts in test/ drive Chromium themselves, since a page test can't read a color or the whole document.
 
-- **The rules** have no vars or views: `clock`, `network`, `log`, `water`, `meters`, `trips`, `board`, `advice`, `tracing`, `spells`, `answer`, `complaint` and `diary`, with `words` and `chart` to help show them.
+- **The rules** have no vars or views: `clock`, `network`, `log`, `water`, `meters`, `trips`, `board`, `advice`, `tracing`, `spells`, `answer`, `tally`, `complaint` and `diary`, with `words` and `chart` to help show them.
 - **The day** is made up in `winter_day`. It reaches the replay through the port `Day`, so a test can put another in its place.
 - **The state** is in `replay`: the minute, the speed, whether it's playing, what's traced and the complaint that's open.
 - **The views** are `app`, `keys` and the files that end in `_view`.
