@@ -60,7 +60,11 @@ It's a web page with no server, written in Stet. Stet's pages are experimental, 
 
 ## The rules, and how they're kept
 
-The proofs are about the functions that work out the board, a trace, a complaint and the list of events, for any day's log, and for calls that return. Passing them the right log, and all that's drawn or put into words from their answers, is only tested, apart from what's said below of the headline, of "no lack of heat" and of "100%".
+The proofs cover how the board, a trace, a complaint and the list of events are worked out, for any day's log. These limits apply to all of them:
+
+- **What goes in and what's shown are only tested.** That means handing over the right log, building and time, and all the drawing and wording. Where a sentence is quoted as proved, the proof covers when it's chosen, and not that it reaches the screen.
+- **A reading is judged against what it should be,** given the water that the plant sent. So if the plant ran cold without tripping, a building would still be "As expected", which counts as good heat.
+- **The proofs don't promise that the page never stops with an error.** Where the compiler hasn't proved them, indexes, overflow, `require` lines and the limits on a flow or a minute are checked at run time.
 
 **A moment looks identical however it's reached.**
 
@@ -76,7 +80,7 @@ The proofs are about the functions that work out the board, a trace, a complaint
 
 **A silent meter shows its last reading's age, and is never judged.**
 
-- Proved: a meter has a verdict just when it sent a reading in that minute. Otherwise it has the latest reading on record, if any, and is never called for. That reading is found to have been short just when it's today's and was over 3.0° short in its own minute. The list of events never has a fault or a recovery in a minute when that meter was silent. The headline is "No building needs the van." just when every meter is reporting, none reads high and the van is wanted nowhere, and then every building's fresh reading is within 3.0° of what it should be.
+- Proved: a meter has a verdict just when it sent a reading in that minute. Otherwise it has the latest reading on record, if any, and is never called for. That reading counts as short just when it's today's, and was over 3.0° short in its own minute. The list of events never has a fault or a recovery in a minute when that meter was silent. The headline is "No building needs the van." just when every meter is reporting, none reads high and the van is wanted nowhere, and then every building's fresh reading is within 3.0° of what it should be.
 - Only tested: the age that's shown, that the summary and the answer pass on a short last reading, and the other wording. Each state of a meter is read back from its line, the map, the summary, its trace and a caller's answer, on a day that's made to reach them all.
 
 **A building that's cold by itself stands out.**
@@ -96,7 +100,7 @@ The proofs are about the functions that work out the board, a trace, a complaint
 
 **The list of events is true.**
 
-- Proved: each event happened in its minute, and the latest comes first. The list has every start and end of a trip, every call today, and every minute in which a meter went between silent, called for and neither. One that's silent or short at 00:00 is listed then.
+- Proved: each event happened in its minute, and the latest comes first. The list has every start and end of a trip, every tenant's call today, and an event for each minute in which a meter fell silent or came back, or its call for the van began or ended. A meter that's silent or short at 00:00 is listed then.
 - Only tested: the wording, the answers to callers, and that nothing is listed twice. What's said of a meter or to a caller is checked against the figures, in and out of a trip.
 
 **Every minute of a complaint is in exactly one spell, which agrees with the building's line.**
@@ -106,24 +110,22 @@ The proofs are about the functions that work out the board, a trace, a complaint
 
 **A caller is never told of no lack of heat if any minute was cold, high or silent.**
 
-- Proved: the answer has the sentence "The meter showed no lack of heat." just when every spell is "As expected". Then every one of those minutes had a reading of steady water, within 3.0° of what it should be, and no call for the van. The answer is written from each call that stood in any of those minutes, with its real start and end, from each trip whose water was there or is due, and from no others.
-- Only tested: the other sentences and their order, a trip's times and figure, and that the day's callers are answered as of their own minute. Whole answers and their spells are compared with a slow model, on made-up nights.
+- Proved: the answer has the sentence "The meter showed no lack of heat." just when every spell is "As expected". Then every one of those minutes had a reading of steady water, within 3.0° of what it should be, and no call for the van. It finds each call for the van that stood in those minutes, with its real start and end, and each trip whose water was there or is due. It finds no others.
+- Only tested: that the answer tells of each call and trip that was found, its other sentences and their order, a trip's times and figure, and that the day's callers are answered as of their own minute. Whole answers and their spells are compared with a slow model, on made-up nights.
 
 **The time short of heat counts no minute twice, and none from outside the complaint.**
 
-- Proved: the building's own fault has just as many minutes as were "Van called for" from "Cold since" through the clock's minute, a trip has those that were "Cool from trip", and good heat those that were "As expected". With the rest, which aren't judged, they add up to the complaint's length.
-- Only tested: how those figures are put into words, and where the line is shown. Whole lines are compared with the slow model, and the line is in view at 390, 800 and 1,440 pixels.
+- Proved: each minute from "Cold since" through the clock's is counted once, and no other is. "Van called for" counts as the building's own fault, "Cool from trip" as a trip's, "As expected" as good heat, and the rest as not judged.
+- Only tested: writing the line from those counts, including the total after "Short of heat for" and which cause is named with which figure. Whole lines are compared with the slow model, and the line is in view at 390, 800 and 1,440 pixels.
 
 **A building that was short of heat for even a minute is never shown 100%.**
 
-- Proved: the share is the good minutes' part of the whole, rounded down. It's 100, and the line's closing words are "Good heat for 100% of the time.", just when every minute was good. Then every one of those minutes had a reading of steady water, within 3.0° of what it should be, and no call for the van. So a silent meter or a high reading never gets 100% either.
-- Only tested: the wording of any other share, and that the page shows those words.
+- Proved: the share is the good minutes' part of the whole, rounded down. It's 100, and the sentence "Good heat for 100% of the time." is chosen, just when every minute was good. So one minute that was short, silent or read high keeps the share under 100.
+- Only tested: that the line ends with the sentence that was chosen, and that any other sentence prints the right share, and so never "at least 100%".
 
 **A trace or a complaint covers nothing.** This is only tested: a trace at 07:00 and eight widths from 800 to 1,440 pixels, and a complaint of nine spells at three.
 
 **The replay keeps its pace.** This is only tested: it plays at the chosen speed at 4 or 120 frames a second, and a hidden tab doesn't leap ahead.
-
-Where the compiler hasn't proved them, indexes, overflow, `require` lines and the limits on a flow or a minute are checked at run time.
 
 ## The code
 
