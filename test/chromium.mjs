@@ -91,6 +91,19 @@ async function newTab(send, origin) {
       return result.value;
     },
 
+    resize: (width, height, { mobile = false } = {}) =>
+      tab.send("Emulation.setDeviceMetricsOverride", { width, height, deviceScaleFactor: 1, mobile }),
+
+    // Waits until the page, and what's in it, have stopped scrolling.
+    settle: () =>
+      tab.run(async () => {
+        let stillFrames = 0;
+        const restart = () => (stillFrames = 0);
+        addEventListener("scroll", restart, true);
+        while (stillFrames++ < 3) await new Promise(requestAnimationFrame);
+        removeEventListener("scroll", restart, true);
+      }),
+
     async visit(address) {
       await tab.send("Page.navigate", { url: origin + address });
       await tab.run(async () => {

@@ -12,15 +12,18 @@ fn open_touch_screen(address: Str, width: Int = 390, height: Int = 844) -> Brows
   tab.resize(width, height)
   tab.set_frame_rate(4)
   tab.visit(address)
+
+  // A link may scroll down to its panel, and a swipe needs room above the chart.
+  tab.scroll_by(css(".scrubber"), 0.0, -F64(height))
   tab
 }
 
-// Puts a finger halfway up the chart, `left` pixels from the window's left. It then moves to each
+// Puts a finger low on the chart, `left` pixels from the window's left. It then moves to each
 // point in turn, which is measured from where it landed, and lifts.
 fn touch(tab: BrowserTab, left: F64, path: [(F64, F64)]) {
   chart = css(".scrubber")
   start = tab.bounding_box(chart)
-  (x, y) = (left - start.x, start.height / 2.0)
+  (x, y) = (left - start.x, start.height - 10.0)
   tab.finger_down(chart, x, y)
   for (right, down) in path {
     scrolled = start.y - tab.bounding_box(chart).y
