@@ -44,6 +44,7 @@ It's a web page with no server, written in Stet. Stet's pages are experimental, 
 ## Using it
 
 - **Play, pause, or drag along the timeline.** The page opens at 05:30, with a trip on its way and the morning rush to come. A tenant calls at seven, and there's more in the afternoon and evening.
+- **A swipe that scrolls does only that,** even from the timeline, and so does a touch that stops the page coasting. A finger pauses the replay and moves the clock once it has tapped the timeline, or gone plainly along it.
 - **Choose a line, or a building on the map,** to trace its reading back to the plant. Click the trace's chart for an earlier reading, or one of its stops to go to that minute.
 - **Take a complaint,** choose the building, and say since when it has been cold. The line under its answer has the figures for a rebate. Choose one of its spells to trace the coldest reading.
 - **Choose an event under "So far today"** to go back to it. A call opens its complaint. The browser's Back button returns.
@@ -124,6 +125,8 @@ The proofs cover how the board, a trace, a complaint and the list of events are 
 - Only tested: that the line ends with the sentence that was chosen, and that any other sentence prints the right share, and so never "at least 100%".
 
 **A trace or a complaint covers nothing.** This is only tested: a trace at 07:00 and eight widths from 800 to 1,440 pixels, and a complaint of nine spells at three.
+
+**Scrolling never changes the minute, or what's open.** This is only tested, on Chromium's emulated touch screen and not a real one: straight and crooked swipes from the timeline, straight ones and the wheel from the other things that can be pressed, and a touch that stops the page coasting.
 
 **The replay keeps its pace.** This is only tested: it plays at the chosen speed at 4 or 120 frames a second, and a hidden tab doesn't leap ahead.
 

@@ -5,21 +5,19 @@
 .timeline dd { font-size: 1.15rem; font-weight: 700; line-height: 1.2 }
 .timeline dd small { font-weight: 400 }
 
-.scrubber { position: relative; height: 5rem; border-bottom: 1px solid var(--foreground) }
-.scrubber :is(svg, input) { position: absolute; inset: 0; width: 100%; height: 100% }
-
-/* The real slider lies unseen over the chart. Its thumb is thin so that it lines up with the playhead. */
-.scrubber input {
-  appearance: none;
-  margin: 0;
-  padding: 0;
-  border: 0;
-  opacity: 0;
+.scrubber {
+  position: relative;
+  height: 5rem;
+  border-bottom: 1px solid var(--foreground);
   cursor: ew-resize;
   touch-action: pan-y;
+  user-select: none;
 }
-.scrubber input::-webkit-slider-thumb { appearance: none; width: 2px; height: 5rem }
-.scrubber input::-moz-range-thumb { width: 2px; height: 5rem; border: 0 }
+.scrubber > * { pointer-events: none }
+.scrubber :is(svg, input) { position: absolute; inset: 0; width: 100%; height: 100% }
+
+/* The real slider lies unseen over the chart, for keys and screen readers. */
+.scrubber input { margin: 0; padding: 0; border: 0; opacity: 0 }
 
 .playhead {
   position: absolute;
@@ -27,7 +25,6 @@
   width: 2px;
   margin-left: -1px;
   background: var(--foreground);
-  pointer-events: none;
 }
 .playhead::after {
   content: "";
@@ -39,7 +36,7 @@
   border-radius: 50%;
   background: inherit;
 }
-input:focus-visible + .playhead::after { outline: 2px solid var(--ring); outline-offset: 2px }
+input:focus-visible ~ .playhead::after { outline: 2px solid var(--ring); outline-offset: 2px }
 
 .hour-line {
   position: absolute;

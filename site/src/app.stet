@@ -31,7 +31,7 @@ view Page() {
       </div>
       <p class="clock" role="timer">{clock.text(replay.now)}</p>
     </header>
-    <Timeline log={replay.played} on.grab={replay.pause()} on.scrub={replay.go_to(value)}/>
+    <Timeline log={replay.played} on.scrub={replay.go_to(value)}/>
     <div class="desk">
       <section aria-label="Arrivals board">
         <Advice board={replay.arrivals}/>

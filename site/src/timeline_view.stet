@@ -2,6 +2,7 @@
 import ./chart { Scale }
 import ./clock { DayMinute }
 import ./log { Boiler, Log }
+import ./scrubber_view { Scrubber }
 import ./trips
 import ./words { degrees }
 
@@ -9,12 +10,12 @@ const across = Scale { low: clock.midnight, high: clock.last_minute, from: 0.0, 
 const supply_lane = Scale { low: 500, high: 900, from: 44.0, to: 4.0 }
 const flow_lane = Scale { low: 0, high: 8_000, from: 100.0, to: 50.0 }
 
-pub view Timeline(log: Log, on.grab, on.scrub: Int) {
+pub view Timeline(log: Log, on.scrub: Int) {
   live now = log.now()
 
   <section class="timeline" aria-label="The plant so far">
     <PlantFigures log={log}/>
-    <div class="scrubber">
+    <Scrubber now={@now} on.scrub={on.scrub(value)}>
       <PlantChart log={log}/>
       for hour in 0..24 by 3 {
         <small class="hour-line" style.left="{across.place(clock.at(hour, 0))}%">
@@ -26,18 +27,8 @@ pub view Timeline(log: Log, on.grab, on.scrub: Int) {
           "Still to come. " <span class="wide-only">"Press Play, or drag to any minute."</span>
         </small>
       }
-      <input
-        type="range"
-        aria-label="Time of day"
-        aria-valuetext={clock.text(@now)}
-        min={clock.midnight}
-        max={clock.last_minute}
-        value={@now}
-        on.pointerdown={on.grab()}
-        on.input={on.scrub(value)}
-      />
       <div class="playhead" style.left="{across.place(@now)}%"></div>
-    </div>
+    </Scrubber>
   </section>
 }
 

@@ -34,11 +34,11 @@ test "a trip's band ends where the boiler was steady again" {
 test "dragging along the chart takes the clock to the hour under the pointer" {
   set_time_limit(120s)
   tab = open_tab("/")
-  width = tab.bounding_box("Time of day").width
+  width = tab.bounding_box(css(".scrubber")).width
   tab.click("Play")
-  tab.point_at("Time of day", width / 4.0, 20.0)
+  tab.point_at(css(".scrubber"), width / 4.0, 20.0)
   tab.pointer_down()
-  tab.point_at("Time of day", width * 725.0 / 1_439.0, 20.0)
+  tab.point_at(css(".scrubber"), width * 725.0 / 1_439.0, 20.0)
   tab.pointer_up()
   wait(3s)
 
@@ -47,11 +47,24 @@ test "dragging along the chart takes the clock to the hour under the pointer" {
 }
 
 test "taking hold of the slider stops the clock before it's moved" {
+  set_time_limit(120s)
   tab = open_tab("/")
+  playhead = tab.bounding_box(css(".playhead")).x - tab.bounding_box(css(".scrubber")).x
   tab.click("Play")
-  tab.fire_event("Time of day", "pointerdown")
+  tab.point_at(css(".scrubber"), playhead + 1.5, 20.0)
+  tab.pointer_down()
   wait(1s)
   expect time(tab) == "05:30"
+}
+
+test "after a click on the chart, the slider has the keys, and the mouse has let go" {
+  set_time_limit(120s)
+  tab = open_tab("/?at=10:00&complaint=hill_school&since=06:00")
+  tab.click("Cold since")
+  tab.click(css(".scrubber"))
+  tab.press("end")
+  tab.point_at(css(".scrubber"), 100.0, 20.0)
+  expect time(tab) == "23:59" and tab.is_focused("Time of day")
 }
 
 test "the playhead is on an hour's label in that minute, and the slider says the same time" {
