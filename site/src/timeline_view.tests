@@ -1,4 +1,4 @@
-import test_tabs { css, open_tab, wait }
+import test_tabs { BrowserTab, css, open_tab, wait }
 import ./reading_back { open_at, scrub_to, time }
 
 with test_tabs
@@ -79,4 +79,33 @@ test "the playhead is on an hour's label in that minute, and the slider says the
 
 test "the evening is marked as still to come, but not once it has been played" {
   expect [6, 18].map(hour => open_at(hour, 0).count(css(".unplayed"))) == [1, 0]
+}
+
+// Presses the mouse at a point that's measured from the middle of the playhead's dot, drags it
+// sideways, and gives the time.
+fn drag_dot(tab: BrowserTab, right: F64, down: F64, distance: F64) -> Text {
+  (day, playhead) = (tab.bounding_box(css(".scrubber")), tab.bounding_box(css(".playhead")))
+  x = playhead.x + playhead.width / 2.0 - day.x + right
+  tab.point_at(css(".scrubber"), x, playhead.height + down)
+  tab.pointer_down()
+  tab.point_at(css(".scrubber"), x + distance, playhead.height + down)
+  tab.pointer_up()
+  time(tab)
+}
+
+test "the dot drags by its top, middle and foot, and by its outer half at either end of the day" {
+  set_time_limit(120s)
+  tab = open_tab("/")
+
+  // With no scroll bar the chart is 1,233 pixels wide, so 200 of them are 3 h 53 min.
+  tab.resize(1440, 900)
+  for down in [-6.0, 0.0, 6.0] {
+    scrub_to(tab, 7, 0)
+    expect drag_dot(tab, 0.0, down, 200.0) == "10:53"
+  }
+
+  scrub_to(tab, 0, 0)
+  expect drag_dot(tab, -5.0, 0.0, 205.0) == "03:53"
+  scrub_to(tab, 23, 59)
+  expect drag_dot(tab, 5.0, 0.0, -205.0) == "20:06"
 }
