@@ -43,7 +43,7 @@ It's a web page with no server, written in Stet. Stet's pages are experimental, 
 
 ## Using it
 
-- **Play, pause, or drag along the timeline.** The page opens at 05:30, with a trip on its way and the morning rush to come. A tenant calls at seven, and there's more in the afternoon and evening.
+- **Play, pause, or drag along the timeline,** by its chart or any part of its dot. The page opens at 05:30, with a trip on its way and the morning rush to come. A tenant calls at seven, and there's more in the afternoon and evening.
 - **A swipe that scrolls does only that,** even from the timeline, and so does a touch that stops the page coasting. A finger pauses the replay and moves the clock once it has tapped the timeline, or gone plainly along it.
 - **Choose a line, or a building on the map,** to trace its reading back to the plant. Click the trace's chart for an earlier reading, or one of its stops to go to that minute.
 - **Take a complaint,** choose the building, and say since when it has been cold. The line under its answer has the figures for a rebate. Choose one of its spells to trace the coldest reading.

@@ -38,6 +38,15 @@
 }
 input:focus-visible ~ .playhead::after { outline: 2px solid var(--ring); outline-offset: 2px }
 
+/* The dot hangs over the chart's edges, so this takes a press on it there, with a little to spare. */
+.playhead::before {
+  content: "";
+  position: absolute;
+  inset: auto -8px -9px;
+  height: 18px;
+  pointer-events: auto;
+}
+
 .hour-line {
   position: absolute;
   top: 0;
