@@ -151,3 +151,20 @@ test "the complaint's button fits in the masthead at each of its layouts" {
     expect not tab.overflows_horizontally(css("html, .masthead"))
   }
 }
+
+test "the last line scrolls out from under a phone's panel, which leaves no room when it's closed" {
+  set_time_limit(120s)
+  (width, height) = each((390, 844), (768, 1024), (320, 568))
+  tab = open_blank_tab()
+  tab.resize(width, height)
+  tab.visit("/?at=10:00")
+  usual_length = tab.bounding_box(css("html")).height
+
+  tab.visit("/?at=10:00&{each("trace=fell_view", "complaint=fell_view&since=06:00")}")
+  tab.scroll_by(css("h1"), 0.0, 9_000.0)
+  last = tab.bounding_box(css("#line-fell_view"))
+  expect last.y + last.height <= tab.bounding_box(css(".panel")).y
+
+  tab.press("escape")
+  expect tab.count(css(".panel")) == 0 and tab.bounding_box(css("html")).height == usual_length
+}
