@@ -119,14 +119,16 @@ aside text {
   .desk .advice { min-height: 5.5rem }
 }
 
-/* On a phone, it rises over the foot of the window. */
+/* On a phone, it rises over the foot of the window, and the page gets room to scroll clear of it. */
 @media (width < 50rem) {
+  :root { --panel-height: 62dvh }
+  main:has(.panel) { padding-bottom: var(--panel-height) }
   .panel {
     position: fixed;
     z-index: 10;
     inset: auto 0 0 auto;
     width: min(100%, 28rem);
-    max-height: 62dvh;
+    max-height: var(--panel-height);
     overflow-y: auto;
     padding: 0.25rem 1rem 1rem;
     border: 1px solid var(--faint);
