@@ -24,6 +24,7 @@ export async function print(tab, paper) {
 
 function unpack(object) {
   const packed = object.slice(object.indexOf("stream\n") + "stream\n".length);
+  if (!object.includes("/FlateDecode")) return packed;
   return inflateSync(Buffer.from(packed, "latin1")).toString("latin1");
 }
 

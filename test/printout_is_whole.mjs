@@ -5,9 +5,13 @@ import assert from "node:assert/strict";
 import { withTab } from "./chromium.mjs";
 import { print } from "./paper.mjs";
 
+// Between them, these get each of the page's layouts but the widest.
 const papers = {
   Letter: { paperWidth: 8.5, paperHeight: 11 },
   A4: { paperWidth: 8.27, paperHeight: 11.69 },
+  A5: { paperWidth: 5.83, paperHeight: 8.27 },
+  "Letter, on its side": { paperWidth: 11, paperHeight: 8.5 },
+  "A4, on its side": { paperWidth: 11.69, paperHeight: 8.27 },
 };
 
 const moments = [
@@ -31,6 +35,10 @@ const moments = [
     van: ["Hill School"],
     phrases: ["Heron Court read 53.1° at 07:00"],
   },
+  { address: "/?at=06:20&trace=hill_school", van: ["Hill School"] }, // The trip is due there.
+  { address: "/?at=06:40&trace=fell_view", van: ["Hill School"] }, // Now it's there too.
+  { address: "/?at=14:40&complaint=ferry_hotel&since=01:00", van: ["Ferry Hotel"] },
+  { address: "/?at=10:00&complaint=hill_school&since=06:00&trace=hill_school&reading=06:42", van: [] },
 ];
 
 // Runs in the page. It gives what the screen says, for the paper to be compared with.
@@ -90,7 +98,10 @@ function checkPanel(runs, phrases, others) {
   assert.deepEqual(covered, [], "The panel covers something");
 }
 
-function checkVan(shapes, lines, van) {
+function checkLines(shapes, lines, van) {
+  const split = lines.filter(({ runs }) => runs[0].sheet !== runs.at(-1).sheet);
+  assert.deepEqual(split.map(line => line.name), [], "Lines are split between sheets");
+
   const paleness = ({ color: [red, green, blue] }) => 0.2126 * red + 0.7152 * green + 0.0722 * blue;
   const palest = chosen => Math.max(...chosen.flatMap(line => line.runs).map(paleness));
   const isVan = line => van.includes(line.name);
@@ -107,7 +118,11 @@ function checkVan(shapes, lines, van) {
 }
 
 await withTab(async tab => {
-  for (const { address, van, phrases } of moments) {
+  for (const [i, { address, van, phrases = [] }] of moments.entries()) {
+    // A printout shouldn't depend on the screen that it's made from.
+    const features = [{ name: "prefers-color-scheme", value: i % 2 ? "dark" : "light" }];
+    await tab.send("Emulation.setEmulatedMedia", { features });
+    await tab.resize(i % 3 ? 1440 : 390, 844);
     await tab.visit(address);
     const shown = await tab.run(wording);
     assert.equal(shown.lines.length, 16);
@@ -115,8 +130,8 @@ await withTab(async tab => {
       const { runs, shapes } = await print(tab, paper);
       try {
         const lines = printedLines(runs, shown.lines);
+        checkLines(shapes, lines, van);
         checkPanel(runs, [...phrases, ...shown.panel], [...lines, printedMap(runs, lines)]);
-        checkVan(shapes, lines, van);
       } catch (cause) {
         throw new Error(`Printing ${address} on ${name}: ${cause.message}`, { cause });
       }

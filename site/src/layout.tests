@@ -168,3 +168,17 @@ test "the last line scrolls out from under a phone's panel, which leaves no room
   tab.press("escape")
   expect tab.count(css(".panel")) == 0 and tab.bounding_box(css("html")).height == usual_length
 }
+
+test "on paper of any width, a panel shows all that's in it, and covers nothing" {
+  set_time_limit(120s)
+  tab = open_tab("/?at=23:59&{each("trace=fell_view", "complaint=ferry_hotel&since=00:00")}")
+  tab.set_printing(true)
+  for width in [360, 640, 740, 799, 800, 1000, 1257] {
+    tab.resize(width, 600)
+    panel = tab.bounding_box(css(".panel"))
+    others = tab.bounding_boxes(css(".masthead, .timeline, .desk > section, .map"))
+    expect not others.any(other => other.overlaps(panel))
+    parts = tab.bounding_boxes(css(".panel > *"))
+    expect parts.all(part => part.y + part.height <= panel.y + panel.height)
+  }
+}
