@@ -23,6 +23,7 @@ It's a web page with no server, written in Stet. Stet's pages are experimental, 
 - **A silent meter shows its last reading on record, and its age,** even from the evening before, though that one has no trace. "Silent all day" means that there's none on record. A meter that's silent at 00:00 "was already silent" if it missed 23:59 too.
 - **A silent meter that was last heard cold is remembered.** If its last reading is today's, and was over 3.0° short in its own minute, the summary and a caller's answer say when and by how much. That's history and not a verdict, so the line, map, trace and headline ignore it.
 - **From 800 pixels up, a trace covers nothing, and each line is one row.** The trace goes below the board, or from 1,000 pixels beside it, where "Water on its way" makes room for it up to 1,256. Choosing a line brings its trace into view. Under 800, it lies over the foot of the window, and while it's open the page is longer, so that every line can be scrolled clear of it.
+- **On paper, a trace or a complaint is printed once, and covers nothing.** It goes after the board, or beside it on wide paper, and stays on one sheet if it fits. The van's line is in full ink inside a blue frame, so it doesn't need backgrounds. The pipes and the playhead do.
 - **Both halves of a trace's chart have the same scale,** from 35° to 90°, which stretches to take in anything outside that.
 
 ## What a complaint says
@@ -127,6 +128,8 @@ The proofs cover how the board, a trace, a complaint and the list of events are 
 **A trace or a complaint covers nothing.** This is only tested: a trace at 07:00 and eight widths from 800 to 1,440 pixels, and a complaint of nine spells at three.
 
 **No line is out of reach behind a trace or a complaint.** This is only tested: all sixteen are scrolled clear of four panels, in fourteen windows from 320 pixels wide.
+
+**A printout has its trace or complaint once, and the van's line stands out.** This is only tested: seven panels are printed to PDF on five papers, with backgrounds off, and the words, their places and their colors are read back.
 
 **Scrolling never changes the minute, or what's open.** This is only tested, on Chromium's emulated touch screen and not a real one: straight and crooked swipes from the timeline, straight ones and the wheel from the other things that can be pressed, and a touch that stops the page coasting.
 

@@ -37,16 +37,29 @@
 .board .arrived { padding: 0 0.3em; border: 1.5px solid; color: var(--cold) }
 
 /* Only a building that needs the van gets a whole line of color. */
-.board { --van: var(--cold) }
-.board .van td {
-  --cold: var(--background);
-  --foreground: var(--background);
-  --muted-foreground: var(--background);
-  --faint: color-mix(in srgb, var(--background) 45%, transparent);
-  background: var(--van);
-  color: var(--background);
-}
 .board .van .verdict { font-weight: 700 }
+@media screen {
+  .board { --van: var(--cold) }
+  .board .van td {
+    --cold: var(--background);
+    --foreground: var(--background);
+    --muted-foreground: var(--background);
+    --faint: color-mix(in srgb, var(--background) 45%, transparent);
+    background: var(--van);
+    color: var(--background);
+  }
+}
+
+/* A printer may leave backgrounds out, so on paper that line is in full ink, inside a blue frame. */
+@media print {
+  .board { --van: none }
+  .board tr { break-inside: avoid }
+  .board .van {
+    --muted-foreground: var(--foreground);
+    outline: 3px solid var(--cold);
+    outline-offset: -3px;
+  }
+}
 
 .track { position: relative; pointer-events: none; height: 2px; background: var(--faint) }
 .track > *, .track::after { position: absolute; top: 50%; translate: 0 -50% }

@@ -120,7 +120,7 @@ aside text {
 }
 
 /* On a phone, it rises over the foot of the window, and the page gets room to scroll clear of it. */
-@media (width < 50rem) {
+@media screen and (width < 50rem) {
   :root { --panel-height: 62dvh }
   main:has(.panel) { padding-bottom: var(--panel-height) }
   .panel {
@@ -135,4 +135,10 @@ aside text {
     background: var(--background);
     box-shadow: 0 0 2rem #0004;
   }
+}
+
+/* On paper it stays in its place after the board, and on one sheet if it fits. */
+@media print {
+  .panel, .map { break-inside: avoid }
+  .complaint { min-height: 0 }
 }

@@ -83,7 +83,7 @@ dialog.help { width: min(38rem, 100% - 1.5rem); max-width: none }
 }
 
 /* A phone's board is long, so the clock and its buttons stay in view. */
-@media (max-width: 40rem) and (min-height: 36rem) {
+@media screen and (max-width: 40rem) and (min-height: 36rem) {
   html { scroll-padding-top: 8.5rem }
   main { padding-top: 0 }
   .masthead {
@@ -95,4 +95,9 @@ dialog.help { width: min(38rem, 100% - 1.5rem); max-width: none }
     background: var(--background);
   }
   .masthead hgroup p { display: none }
+}
+
+/* Room at the page's foot could spill onto a blank sheet. */
+@media print {
+  main { padding-bottom: 0 }
 }
