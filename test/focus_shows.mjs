@@ -1,10 +1,10 @@
 #!/usr/bin/env node
-// The keyboard's focus shows plainly. This goes by screenshots, with the focus and without it.
+// The keyboard's focus shows plainly on every line. This goes by screenshots, with it and without.
 import assert from "node:assert/strict";
 import { withTab } from "./chromium.mjs";
 
-// Runs in the page. It gives the number of pixels that the focus changed by a contrast of 3 or more,
-// as WCAG measures it, and the share that's blue with the focus.
+// Runs in the page. It gives how much of the line the focus changed by a contrast of 3 or more, as
+// WCAG measures it, and the share that's blue with the focus.
 async function compare(...screenshots) {
   const [focused, plain] = await Promise.all(screenshots.map(async screenshot => {
     const bytes = Uint8Array.from(atob(screenshot), letter => letter.charCodeAt(0));
@@ -12,7 +12,7 @@ async function compare(...screenshots) {
     const canvas = new OffscreenCanvas(picture.width, picture.height).getContext("2d");
     canvas.drawImage(picture, 0, 0);
     const { x, y, width, height } = focusedLine.getBoundingClientRect();
-    const { data } = canvas.getImageData(x, y, width, height);
+    const { data } = canvas.getImageData(...[x, y, width, height].map(Math.round));
     return Array.from({ length: data.length / 4 }, (_, i) => data.subarray(i * 4, i * 4 + 3));
   }));
 
@@ -69,12 +69,23 @@ async function checkVan(tab, screen) {
   assert.equal(heading, "Hill School read 69.3° at 07:00");
 }
 
+// The lines are then in each of their states, and a phone's trace lies over some of them.
+async function checkEveryLine(tab, screen) {
+  await tab.visit("/?at=07:00&trace=hill_school");
+  await tab.run(() => document.querySelector(".play").focus());
+  for (let line = 0; line < 16; line++) {
+    const name = await tabToLine(tab);
+    await checkFocusedLine(tab, name === "Hill School", `${name}, with a trace open, ${screen}`);
+  }
+}
+
 await withTab(async tab => {
   for (const [width, height] of [[1440, 900], [390, 844]]) {
     await tab.resize(width, height);
     for (const scheme of ["light", "dark"]) {
       const features = [{ name: "prefers-color-scheme", value: scheme }];
       await tab.send("Emulation.setEmulatedMedia", { features });
+      await checkEveryLine(tab, `${width} wide and ${scheme}`);
       await checkVan(tab, `${width} wide and ${scheme}`);
     }
   }
