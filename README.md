@@ -50,6 +50,7 @@ It's a web page with no server, written in Stet. Stet's pages are experimental, 
 - **Take a complaint,** choose the building, and say since when it has been cold. The line under its answer has the figures for a rebate. Choose one of its spells to trace the coldest reading.
 - **Choose an event under "So far today"** to go back to it. A call opens its complaint. The browser's Back button returns.
 - **Share a moment** by its address, such as `?at=07:00&trace=heron_court` or `?at=10:00&complaint=hill_school&since=06:00`. A spell's trace adds `&trace=hill_school&reading=06:42`, and a `reading` that wasn't sent or hasn't been played is ignored.
+- **Tab goes down the lines,** and Enter traces the one with the ring. On the van's line the ring is in the page's color, inside the blue. A line that gets the focus is scrolled clear of a panel.
 - **Press ?** for help and the keyboard's shortcuts.
 
 ## What was invented
@@ -130,6 +131,8 @@ The proofs cover how the board, a trace, a complaint and the list of events are 
 **No line is out of reach behind a trace or a complaint.** This is only tested: all sixteen are scrolled clear of four panels, in fourteen windows from 320 pixels wide.
 
 **A printout has its trace or complaint once, and the van's line stands out.** This is only tested: seven panels are printed to PDF on five papers, with backgrounds off, and the words, their places and their colors are read back.
+
+**The keyboard's focus shows on every line.** This is only tested: screenshots of all sixteen with and without it, at 390 and 1,440 pixels, light and dark.
 
 **Scrolling never changes the minute, or what's open.** This is only tested, on Chromium's emulated touch screen and not a real one: straight and crooked swipes from the timeline, straight ones and the wheel from the other things that can be pressed, and a touch that stops the page coasting.
 

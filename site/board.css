@@ -48,6 +48,9 @@
     background: var(--van);
     color: var(--background);
   }
+
+  /* The usual ring is blue, and a pale one at the line's very edge would be lost in the page. */
+  .board .van .row-link::after { outline-color: var(--background); outline-offset: -4px }
 }
 
 /* A printer may leave backgrounds out, so on paper that line is in full ink, inside a blue frame. */
@@ -120,6 +123,8 @@
   .board tr th:is(:nth-child(2), :nth-child(n + 6)) { display: none }
   /* The name's cell reaches to the line's edge, which is where a traced line's bar goes. */
   .board tr td.name:first-child { margin-left: -0.625rem; padding-left: 0.625rem }
+  /* The focus scrolls as far as the name, and this brings in the rest of its line. */
+  .board .row-link { scroll-margin-block: 0.5rem 3rem }
   .board .trip { grid-area: 2 / 1 / 3 / 3; font-size: 0.82rem }
   .board .verdict { grid-area: 2 / 3 / 3 / 5; text-align: end; font-size: 0.82rem }
   .board .pipe { grid-area: 3 / 1 / 4 / 5; margin: 0.5rem 6px 0.4rem 0 }

@@ -122,6 +122,7 @@ aside text {
 /* On a phone, it rises over the foot of the window, and the page gets room to scroll clear of it. */
 @media screen and (width < 50rem) {
   :root { --panel-height: 62dvh }
+  html:has(.panel) { scroll-padding-bottom: var(--panel-height) }
   main:has(.panel) { padding-bottom: var(--panel-height) }
   .panel {
     position: fixed;
