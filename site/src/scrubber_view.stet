@@ -51,22 +51,23 @@ pub view Scrubber(now: Int, children: view(), on.scrub: Int) {
     }
   }
 
-  // As with any slider, the keys are its own after a press, and there's no ring or scrolling.
-  fn take_focus() {
+  // A press gives the slider the keys. `Window.focus` would scroll the page under the pointer.
+  fn pass_focus() {
     slider = document.get_element_by_id("time-of-day") else panic("the slider is always drawn")
-    slider.focus(focus_visible: false, prevent_scroll: true)
+    slider.focus(prevent_scroll: true)
   }
 
   <div
     class="scrubber"
     role="presentation"
+    tabindex="-1"
     on.pointerdown={land(event)}
     on.pointermove={follow(event, most_slop)}
     on.pointerup={lift(event)}
     on.pointercancel={@press = none}
     // A menu swallows the release of the button that opened it.
     on.contextmenu={if not event.touch { @press = none }}
-    on.mousedown.prevent={take_focus()}
+    on.focus={pass_focus()}
     on.click={if @press?.stage == :lifted { on.scrub(minute_under(event)) }}
   >
     <input
