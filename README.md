@@ -11,10 +11,6 @@ It's a web page with no server, written in Stet. Stet's pages are experimental, 
     stet prove             # proves the claims
     stet release           # writes the site to site/dist
 
-## A question for the owner
-
-**Does a rebate cover time when the meter was silent, or read high?** The ticket for the time short of heat doesn't say. A silent meter is never judged, and one that reads high may be out, so those minutes count as neither short nor good, even in a trip's water, and the line gives their length. So Almshouses, whose meter was silent as the morning's trip went by, has none of that trip's minutes added up.
-
 ## What the board says, and when
 
 - **A call for the van outlasts a trip.** A call begins on a fresh reading that's over 3.0° short. It stands while the meter reports and its water left in a trip, whatever it reads. Only a reading of steady water, or a silence, ends it. So a repair made during a trip shows only after it.
@@ -28,7 +24,7 @@ It's a web page with no server, written in Stet. Stet's pages are experimental, 
 
 ## What a complaint says
 
-- **It runs from "Cold since" through the clock's minute, and follows the clock.** It opens on the traced building or else Town Baths, since an hour ago but not before 00:00. Pressing the button again starts a new one. Its panel is placed as a trace is. A time is written as 06:00 or 6:00, and is always today's. One that's unreadable, or hasn't come yet, gets a sentence that says so, and no answer, total or spells.
+- **It runs from "Cold since" through the clock's minute, and follows the clock.** It opens on the traced building or else Town Baths, since an hour ago but not before 00:00. Pressing the button again starts a new one. Its panel is placed as a trace is. A time is written as 06:00 or 6:00, and is always today's, so a complaint can't reach back before midnight. One that's unreadable, or hasn't come yet, gets a sentence that says so, and no answer, total or spells.
 - **Its spells are the longest runs of one status,** earliest first: "As expected", "Cool from trip", "Van called for" (held calls too), "Reads high", "Silent" or "Silent, in a trip's water". Each ends at the next one's first minute, or "now". Unless it's silent, it has its coldest reading, the earliest on a tie.
 - **Its answer has each of these that applies, in this order.** The times are the real ones, even before "Cold since".
   1. A call for the van that stands, and that the trip may be hiding the fault if it's held.
@@ -37,8 +33,9 @@ It's a web page with no server, written in Stet. Stet's pages are experimental, 
   4. That the meter read high.
   5. That it was silent for some or all of that time, and if it's silent now, a short last reading.
   6. That it showed no lack of heat, just when every minute was "As expected".
-- **A line between its answer and its spells adds up the time short of heat,** as in "Short of heat for 3 h 31 min: 3 h 10 min from its own fault, and 21 min from a trip. Good heat for 85% of the time." "Van called for" is the building's own fault, even in a trip's water, and "Cool from trip" is a trip's. Water that's still due counts for nothing. Good heat is "As expected", and its share of all the complaint's minutes is rounded down.
-- **Minutes that were silent or read high are neither short nor good.** With any of those, the line ends like "Good heat for at least 62% of the time. The other 45 min can't be judged." It then gives no share if no minute was good, and with only those minutes it's "None of that time can be judged."
+- **A line between its answer and its spells adds up the time short of heat,** as in "Short of heat for 3 h 31 min: 3 h 10 min from its own fault, and 21 min from a trip. Good heat for 85% of the time." "Van called for" is the building's own fault, even in a trip's water, and "Cool from trip" is a trip's. Water that's still due counts for nothing. Good heat is "As expected", and its share of all the complaint's minutes is rounded down. A plant that runs cold without tripping counts as good heat.
+- **A minute is the building's own fault just when the van was called for.** That's so even if one bad reading began the call, or a trip hid a real fault.
+- **Minutes that were silent or read high are neither short nor good,** even in a trip's water. With any of those, the line ends like "Good heat for at least 62% of the time. The other 45 min can't be judged." It then gives no share if no minute was good, and with only those minutes it's "None of that time can be judged."
 - **A spell's trace is history.** It's of the spell's coldest reading, says what its status was then, and gives no orders about the van. It leaves the clock alone, and moving the clock closes it. Its stops and its chart go to their own minutes, as any trace's do. Any trace takes the complaint's place until it's closed, and Escape closes the trace first.
 - **The day's callers get the same answer, as of the minute they rang.** Almshouses was cold since 06:00, and any other since an hour before.
 
@@ -49,9 +46,10 @@ It's a web page with no server, written in Stet. Stet's pages are experimental, 
 - **Choose a line, or a building on the map,** to trace its reading back to the plant. Click the trace's chart for an earlier reading, or one of its stops to go to that minute.
 - **Take a complaint,** choose the building, and say since when it has been cold. The line under its answer has the figures for a rebate. Choose one of its spells to trace the coldest reading.
 - **Choose an event under "So far today"** to go back to it. A call opens its complaint. The browser's Back button returns.
-- **Share a moment** by its address, such as `?at=07:00&trace=heron_court` or `?at=10:00&complaint=hill_school&since=06:00`. A spell's trace adds `&trace=hill_school&reading=06:42`, and a `reading` that wasn't sent or hasn't been played is ignored.
+- **Share a moment** by its address, such as `?at=07:00&trace=heron_court` or `?at=10:00&complaint=hill_school&since=06:00`. A spell's trace adds `&trace=hill_school&reading=06:42`, and a `reading` that wasn't sent or hasn't been played is ignored. The address is kept up only while the replay is paused.
 - **Tab goes down the lines,** and Enter traces the one with the ring. On the van's line the ring is in the page's color, inside the blue. A line that gets the focus is scrolled clear of a panel.
-- **Press ?** for help and the keyboard's shortcuts.
+- **Press ?** for help and the keyboard's shortcuts. Escape closes a complaint from its fields too. A menu that has the focus keeps its own keys.
+- **A system's high-contrast mode** loses the pipes, the playhead and the van's color.
 
 ## What was invented
 
@@ -140,7 +138,7 @@ The proofs cover how the board, a trace, a complaint and the list of events are 
 
 ## The code
 
-It's all in site/src, with the styles in site/. The scripts in test/ drive Chromium themselves, since a page test can't read a color or the whole document.
+It's all in site/src, with the styles in site/. The scripts in test/ drive Chromium themselves, since a page test can't read a color, a printout or the whole document.
 
 - **The rules** have no vars or views: `clock`, `network`, `log`, `water`, `meters`, `trips`, `board`, `advice`, `tracing`, `spells`, `answer`, `tally`, `complaint` and `diary`, with `words` and `chart` to help show them.
 - **The day** is made up in `winter_day`. It reaches the replay through the port `Day`, so a test can put another in its place.
