@@ -1,5 +1,5 @@
-import test_tabs { BrowserTab, css, open_tab, wait }
-import ./reading_back { complain, complaint, open_at, scrub_to, time }
+import test_tabs { css, open_tab, wait }
+import ./reading_back { complain, complaint, open_at, scrub_to, tally, time }
 
 with test_tabs
 
@@ -111,8 +111,6 @@ test "a complaint takes the focus, and gives it back with the list of events whe
   expect tab.texts(css("aside h2")) == ["So far today"] and tab.is_focused("Take a complaint")
 }
 
-fn tally(tab: BrowserTab) -> List<Text> { tab.texts(css(".tally")) }
-
 const all_good = "Good heat for 100% of the time."
 
 test "the time short of heat lies between the answer and the spells, and follows the clock" {
@@ -175,4 +173,37 @@ test "a time that hasn't come, or can't be read, has nothing added up" {
 test "a caller whose meter was silent throughout is given no share of good heat" {
   tab = open_tab("/?at=07:50&complaint=almshouses&since=06:00")
   expect tally(tab) == ["None of that time can be judged."]
+}
+
+test "a meter that's silent to the day's end has a trip's water marked, and none of it judged" {
+  tab = open_tab("/?at=23:59&complaint=observatory&since=21:00")
+  expect tab.texts(css("#line-observatory .measured, #line-observatory .verdict"))
+    == ["was 80.2°", "Silent 2 h 45 min"]
+  expect tally(tab)
+    == ["Good heat for at least 8% of the time. The other 2 h 45 min can’t be judged."]
+  expect complaint(tab)[2..] == [
+    "21:00–21:15 As expected 80.0° at 21:00",
+    "21:15–22:41 Silent",
+    "22:41–23:05 Silent, in a trip’s water",
+    "23:05–now Silent",
+  ]
+}
+
+test "the button starts a complaint again, on the traced building if there is one" {
+  school = "/?at=10:00&complaint=hill_school&since=06:00"
+  tab = open_tab(school)
+  tab.click("Take a complaint")
+  expect complaint(tab)[0] == "town_baths since 09:00"
+
+  tab.visit("{school}&trace=hill_school&reading=06:42")
+  tab.click("Take a complaint")
+  expect tab.count(css(".trace")) == 0 and complaint(tab)[0] == "hill_school since 09:00"
+  expect tally(tab)
+    == ["Short of heat for 19 min, from its own fault. Good heat for 68% of the time."]
+}
+
+test "a complaint can't reach back before midnight" {
+  tab = open_tab("/?at=00:30&complaint=library&since=23:00")
+  expect complaint(tab) == ["library since 23:00", "23:00 hasn’t come yet."]
+  expect tally(tab).is_empty()
 }

@@ -1,5 +1,5 @@
 import test_tabs { css }
-import ./reading_back { complaint, open_at, scrub_to, time }
+import ./reading_back { complaint, open_at, scrub_to, tally, time }
 
 with test_tabs
 
@@ -80,4 +80,18 @@ test "going back to a trip traces no building" {
   tab = open_at(9, 0)
   tab.click(css(".diary b", text: "04:45"))
   expect time(tab) == "04:45" and tab.count(css(".trace")) == 0
+}
+
+test "the evening's call opens a complaint whose trip is still there" {
+  tab = open_at(23, 59)
+  tab.click(css(".diary b", text: "22:15"))
+  expect time(tab) == "22:15"
+  expect complaint(tab) == [
+    "beacon_flats since 21:15",
+    "Water from the 20:20 trip, about 47.8° at its coldest, has been there since 22:06, and clears "
+      + "at 22:28 if the flow holds.",
+    "21:15–22:06 As expected 80.2° at 21:55",
+    "22:06–now Cool from trip 54.4° at 22:14",
+  ]
+  expect tally(tab) == ["Short of heat for 10 min, from a trip. Good heat for 83% of the time."]
 }

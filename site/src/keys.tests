@@ -102,3 +102,10 @@ test "the help explains the time short of heat" {
     "adds up the time short of heat: from the building’s own fault",
   )
 }
+
+test "the speed menu keeps P from the replay" {
+  tab = open_tab("/?at=10:00")
+  tab.press_in("Speed", "p")
+  wait(1s)
+  expect tab.texts(css(".play, .clock")) == ["Play", "10:00"]
+}

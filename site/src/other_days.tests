@@ -1,9 +1,9 @@
 // The whole page, on days that are made by changing the invented one.
-import test_tabs { BrowserTab, css }
+import test_tabs { BrowserTab, css, open_tab }
 import ./clock { at }
 import ./log { Call, Entry }
 import ./network { Building }
-import ./reading_back { complain, complaint, open_at, scrub_to }
+import ./reading_back { complain, complaint, open_at, scrub_to, tally }
 import ./replay { Day }
 import ./samples { Days }
 import ./winter_day { invented_day }
@@ -210,4 +210,36 @@ test "a day with a spell for every minute is added up" with Day = flickering_lib
     "Short of heat for 8 h 00 min, from its own fault. Good heat for at least 33% of the time. "
       + "The other 8 h 00 min can’t be judged.",
   ]
+}
+
+// The evening's trip gets there a minute later.
+fn one_short_reading() -> Days {
+  var entries = invented_day()
+  entries[at(20, 35)].readings[:library] = 700
+  Days { waiting: [entries] }
+}
+
+test "one short reading before a trip makes all of the trip's minutes the building's own fault"
+    with Day = one_short_reading() {
+  tab = open_tab("/?at=21:00&complaint=library&since=20:00")
+  expect complaint(tab)[1]
+    == "The van was called for 20:35–20:53. Water from the 20:20 trip, about 49.5° at its coldest, "
+      + "was there 20:36–20:53."
+  expect tally(tab)
+    == ["Short of heat for 18 min, from its own fault. Good heat for 70% of the time."]
+}
+
+// The boiler stays steady, but sends out 40.0°, and the Library reads just what that should give.
+fn plant_runs_cold() -> Days {
+  var entries = invented_day()
+  for minute in at(11, 0)..=at(13, 0) { entries[minute].supply = 400 }
+  for minute in at(12, 0)..=at(13, 0) { entries[minute].readings[:library] = 398 }
+  Days { waiting: [entries] }
+}
+
+test "a plant that runs cold without tripping counts as good heat" with Day = plant_runs_cold() {
+  tab = open_tab("/?at=13:00&complaint=library&since=12:00")
+  expect complaint(tab)[1..]
+    == ["The meter showed no lack of heat.", "12:00–now As expected 39.8° at 12:00"]
+  expect tally(tab) == ["Good heat for 100% of the time."]
 }

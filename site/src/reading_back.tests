@@ -63,3 +63,6 @@ pub fn complaint(tab: BrowserTab) -> List<Text> {
   ["{tab.value("Building")} since {tab.value("Cold since")}"]
     + tab.texts(css(".complaint .story, .spells li"))
 }
+
+// The line that adds up the open complaint's minutes, if it has one.
+pub fn tally(tab: BrowserTab) -> List<Text> { tab.texts(css(".tally")) }

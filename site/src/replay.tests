@@ -186,3 +186,15 @@ test "Back returns from a departure to the spell's trace, with its complaint beh
   tab.click("Close the trace")
   expect complaint(tab)[0] == "hill_school since 06:00"
 }
+
+test "the address waits while the replay plays, and catches up once it's paused" {
+  opened = "/?at=10:00&complaint=hill_school&since=06:00"
+  tab = open_tab(opened)
+  tab.click("Play")
+  tab.type("Cold since", "07:00")
+  wait(1100ms)
+  expect tab.address() == opened
+  tab.click("Pause")
+  wait(1s)
+  expect tab.address() == "/?at=10:05&complaint=hill_school&since=07:00"
+}

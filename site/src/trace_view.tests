@@ -184,3 +184,19 @@ test "a stop of a spell's trace goes to that minute, and traces the line there" 
   expect tab.texts(css(".clock, .story strong"))
     == ["06:42", "It’s 14.5° colder than that. Send the van."]
 }
+
+const schools_past_trace =
+  "/?at=10:00&complaint=hill_school&since=06:00&trace=hill_school&reading=06:42"
+
+test "J goes from a spell's trace to the latest reading of the line below" {
+  tab = open_tab(schools_past_trace)
+  tab.press("j")
+  expect tab.texts(css(".clock, .trace h2, .story strong"))
+    == ["10:00", "Net Lofts read 82.9° at 10:00", "The reading agrees. No van is needed."]
+}
+
+test "choosing its building's line closes a spell's trace, and brings the complaint back" {
+  tab = open_tab(schools_past_trace)
+  tab.click("Trace Hill School")
+  expect tab.count(css(".trace")) == 0 and complaint(tab)[0] == "hill_school since 06:00"
+}
