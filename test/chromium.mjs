@@ -94,6 +94,28 @@ async function newTab(send, origin) {
     resize: (width, height, { mobile = false } = {}) =>
       tab.send("Emulation.setDeviceMetricsOverride", { width, height, deviceScaleFactor: 1, mobile }),
 
+    // The scheme is "light" or "dark".
+    setColorScheme: value =>
+      tab.send("Emulation.setEmulatedMedia", { features: [{ name: "prefers-color-scheme", value }] }),
+
+    textOf: selector => tab.run(selector => document.querySelector(selector)?.textContent, selector),
+
+    boxOf: selector =>
+      tab.run(selector => document.querySelector(selector).getBoundingClientRect().toJSON(), selector),
+
+    async middleOf(selector) {
+      const { x, y, width, height } = await tab.boxOf(selector);
+      return { x: x + width / 2, y: y + height / 2 };
+    },
+
+    // Moves the timeline's slider to this many minutes after midnight.
+    scrubTo: minute =>
+      tab.run(minute => {
+        const slider = document.querySelector("input[type=range]");
+        slider.value = Number(slider.min) + minute;
+        slider.dispatchEvent(new Event("input", { bubbles: true }));
+      }, minute),
+
     // Waits until the page, and what's in it, have stopped scrolling.
     settle: () =>
       tab.run(async () => {

@@ -2,31 +2,7 @@
 // The keyboard's focus shows plainly on every line. This goes by screenshots, with it and without.
 import assert from "node:assert/strict";
 import { withTab } from "./chromium.mjs";
-
-// Runs in the page. It gives how much of the line the focus changed by a contrast of 3 or more, as
-// WCAG measures it, and the share that's blue with the focus.
-async function compare(...screenshots) {
-  const [focused, plain] = await Promise.all(screenshots.map(async screenshot => {
-    const bytes = Uint8Array.from(atob(screenshot), letter => letter.charCodeAt(0));
-    const picture = await createImageBitmap(new Blob([bytes]));
-    const canvas = new OffscreenCanvas(picture.width, picture.height).getContext("2d");
-    canvas.drawImage(picture, 0, 0);
-    const { x, y, width, height } = focusedLine.getBoundingClientRect();
-    const { data } = canvas.getImageData(...[x, y, width, height].map(Math.round));
-    return Array.from({ length: data.length / 4 }, (_, i) => data.subarray(i * 4, i * 4 + 3));
-  }));
-
-  const linear = part => (part <= 10 ? part / 255 / 12.92 : ((part / 255 + 0.055) / 1.055) ** 2.4);
-  const light = ([red, green, blue]) =>
-    0.2126 * linear(red) + 0.7152 * linear(green) + 0.0722 * linear(blue) + 0.05;
-  const differ = (a, b) => Math.max(light(a) / light(b), light(b) / light(a)) >= 3;
-  const { width, height } = focusedLine.getBoundingClientRect();
-  return {
-    // A ring that's one pixel thick would give 1.
-    thickness: focused.filter((color, i) => differ(color, plain[i])).length / (2 * (width + height)),
-    blueShare: focused.filter(([red, , blue]) => blue - red > 80).length / focused.length,
-  };
-}
+import { blueShare, contrast, screenshot } from "./pixels.mjs";
 
 async function press(tab, key, windowsVirtualKeyCode, text) {
   for (const type of ["keyDown", "keyUp"]) {
@@ -44,20 +20,30 @@ async function tabToLine(tab) {
   assert.fail("Tab doesn't reach a line");
 }
 
-async function checkFocusedLine(tab, isVan, where) {
-  const screenshot = async () =>
-    (await tab.send("Page.captureScreenshot", { optimizeForSpeed: true })).data;
+// Gives the colors of the line that has the focus, with it and without, and the line's perimeter.
+async function lookAtFocusedLine(tab) {
   await tab.settle();
-  const focused = await screenshot();
-  await tab.run(() => {
-    window.focusedLine = document.activeElement.closest("tr");
-    document.activeElement.blur();
-  });
-  const { thickness, blueShare } = await tab.run(compare, focused, await screenshot());
-  await tab.run(() => focusedLine.querySelector("button").focus({ preventScroll: true }));
+  const line = await tab.run(() => `#${document.activeElement.closest("tr").id}`);
+  const exact = await tab.boxOf(line);
+  const [x, y, width, height] = [exact.x, exact.y, exact.width, exact.height].map(Math.round);
+  const colors = async () => (await screenshot(tab)).colorsIn({ x, y, width, height });
 
+  const focused = await colors();
+  await tab.run(() => document.activeElement.blur());
+  const plain = await colors();
+  await tab.run(line => document.querySelector(`${line} button`).focus({ preventScroll: true }), line);
+  return { focused, plain, perimeter: 2 * (exact.width + exact.height) };
+}
+
+async function checkFocusedLine(tab, isVan, where) {
+  const { focused, plain, perimeter } = await lookAtFocusedLine(tab);
+
+  // A ring that's one pixel thick would give 1.
+  const thickness = focused.filter((color, i) => contrast([color, plain[i]]) >= 3).length / perimeter;
   assert.ok(thickness >= 1.5, `The focus is ${thickness.toFixed(1)} pixels thick on ${where}`);
-  assert.ok(isVan ? blueShare > 0.7 : blueShare < 0.3, `${blueShare} is blue of ${where}`);
+
+  const blue = blueShare(focused);
+  assert.ok(isVan ? blue > 0.7 : blue < 0.3, `${blue} is blue of ${where}`);
 }
 
 async function checkVan(tab, screen) {
@@ -65,8 +51,7 @@ async function checkVan(tab, screen) {
   while ((await tabToLine(tab)) !== "Hill School");
   await checkFocusedLine(tab, true, `Hill School, ${screen}`);
   await press(tab, "Enter", 13, "\r");
-  const heading = await tab.run(() => document.querySelector(".trace h2")?.textContent);
-  assert.equal(heading, "Hill School read 69.3° at 07:00");
+  assert.equal(await tab.textOf(".trace h2"), "Hill School read 69.3° at 07:00");
 }
 
 // The lines are then in each of their states, and a phone's trace lies over some of them.
@@ -83,8 +68,7 @@ await withTab(async tab => {
   for (const [width, height] of [[1440, 900], [390, 844]]) {
     await tab.resize(width, height);
     for (const scheme of ["light", "dark"]) {
-      const features = [{ name: "prefers-color-scheme", value: scheme }];
-      await tab.send("Emulation.setEmulatedMedia", { features });
+      await tab.setColorScheme(scheme);
       await checkEveryLine(tab, `${width} wide and ${scheme}`);
       await checkVan(tab, `${width} wide and ${scheme}`);
     }

@@ -63,12 +63,6 @@ function playFast() {
   document.querySelector(".play").click();
 }
 
-function scrubTo(minute) {
-  const slider = document.querySelector("input[type=range]");
-  slider.value = Number(slider.min) + minute;
-  slider.dispatchEvent(new Event("input", { bubbles: true }));
-}
-
 function clockText(minute) {
   return [Math.floor(minute / 60), minute % 60].map(part => `${part}`.padStart(2, "0")).join(":");
 }
@@ -98,7 +92,7 @@ await withTab(async tab => {
     assert.equal(new Set(played.values()).size, minutes.length);
 
     for (const minute of shuffled) {
-      await tab.run(scrubTo, minute);
+      await tab.scrubTo(minute);
       assertSame(await look(minute), played.get(minute), `Scrubbing to ${address(minute)}`);
     }
 

@@ -120,8 +120,7 @@ function checkLines(shapes, lines, van) {
 await withTab(async tab => {
   for (const [i, { address, van, phrases = [] }] of moments.entries()) {
     // A printout shouldn't depend on the screen that it's made from.
-    const features = [{ name: "prefers-color-scheme", value: i % 2 ? "dark" : "light" }];
-    await tab.send("Emulation.setEmulatedMedia", { features });
+    await tab.setColorScheme(i % 2 ? "dark" : "light");
     await tab.resize(i % 3 ? 1440 : 390, 844);
     await tab.visit(address);
     const shown = await tab.run(wording);

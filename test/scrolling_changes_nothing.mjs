@@ -29,17 +29,18 @@ function whatIsShown() {
   return [...document.querySelectorAll(".clock, .play, .panel")].map(part => part.textContent);
 }
 
-function middleOf(selector) {
-  const part = document.querySelector(selector);
-  part.scrollIntoView({ block: "nearest", behavior: "instant" });
-  const { x, y, width, height } = part.getBoundingClientRect();
-  return { x: x + width / 2, y: y + height / 2 };
-}
-
 // A browser cancels the pointer when it takes a swipe for scrolling, and clicks for a tap.
 function listen() {
   window.heard = [];
   for (const name of ["pointercancel", "click"]) addEventListener(name, () => heard.push(name), true);
+}
+
+// Scrolls a part of the page into view, and gives its middle.
+async function reach(tab, selector) {
+  await tab.run(selector => {
+    document.querySelector(selector).scrollIntoView({ block: "nearest", behavior: "instant" });
+  }, selector);
+  return tab.middleOf(selector);
 }
 
 // The times are given, so that a busy machine swipes at the same speed. A finger that rests before
@@ -60,13 +61,13 @@ async function checkSwipes(tab, { address, parts, paths = upAndDown }, screen) {
   for (const part of parts) {
     for (const path of paths) {
       const where = `${JSON.stringify(path)} from ${part}, at ${address} on ${screen}`;
-      await swipe(tab, await tab.run(middleOf, part), path);
+      await swipe(tab, await reach(tab, part), path);
       await tab.settle();
       assert.deepEqual(await tab.run(() => heard.splice(0)), ["pointercancel"], `No scroll: ${where}`);
       assert.deepEqual(await tab.run(whatIsShown), before, `The page was changed by ${where}`);
     }
 
-    const point = await tab.run(middleOf, part);
+    const point = await reach(tab, part);
     await tab.send("Input.dispatchMouseEvent", { type: "mouseWheel", ...point, deltaX: 0, deltaY: 60 });
     await tab.settle();
     assert.deepEqual(await tab.run(whatIsShown), before, `The page was changed by a wheel on ${part}`);
@@ -85,7 +86,7 @@ async function checkStopping(tab, triesLeft = 5) {
   });
   const before = await tab.run(whatIsShown);
   await swipe(tab, { x: 200, y: 800 }, line(0, -400), { rest: 0 });
-  await swipe(tab, await tab.run(middleOf, ".scrubber"), [[2, 0]], { rest: 0.05 });
+  await swipe(tab, await reach(tab, ".scrubber"), [[2, 0]], { rest: 0.05 });
   await tab.settle();
 
   // On a busy machine the page may have stopped first, and then that was a real tap.

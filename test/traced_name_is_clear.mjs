@@ -2,34 +2,27 @@
 // The bar that marks the traced line stands clear of its name. This goes by a screenshot.
 import assert from "node:assert/strict";
 import { withTab } from "./chromium.mjs";
+import { screenshot } from "./pixels.mjs";
 
-// Runs in the page. It gives a letter for each pixel from the line's edge to the end of its name:
-// "#" if there's any ink there, at the height of the name, and otherwise ".".
-async function inkAcross(screenshot) {
-  const bytes = Uint8Array.from(atob(screenshot), letter => letter.charCodeAt(0));
-  const picture = await createImageBitmap(new Blob([bytes]));
-  const canvas = new OffscreenCanvas(picture.width, picture.height).getContext("2d", {
-    willReadFrequently: true,
-  });
-  canvas.drawImage(picture, 0, 0);
-
-  const button = document.querySelector(".board [aria-expanded=true]");
-  const name = button.getBoundingClientRect();
-  const edge = Math.round(button.closest("tr").getBoundingClientRect().x);
-  const paper = canvas.getImageData(name.x + name.width / 2, name.y + 1, 1, 1).data;
+// Gives a letter for each pixel from the traced line's edge to the end of its name: "#" if there's
+// any ink there, at the height of the name, and otherwise ".".
+async function inkAcross(tab) {
+  const picture = await screenshot(tab);
+  const name = await tab.boxOf(".board [aria-expanded=true]");
+  const edge = Math.round((await tab.boxOf(".board tr:has([aria-expanded=true])")).x);
+  const paper = picture.colorAt({ x: name.x + name.width / 2, y: name.y + 1 });
+  const isInk = color => color.some((part, i) => Math.abs(part - paper[i]) > 80);
   return Array.from({ length: name.right - edge }, (_, i) => {
-    const { data } = canvas.getImageData(edge + i, name.y, 1, name.height);
-    return data.some((part, at) => Math.abs(part - paper[at % 4]) > 80) ? "#" : ".";
+    const column = picture.colorsIn({ x: edge + i, y: name.y, width: 1, height: name.height });
+    return column.some(isInk) ? "#" : ".";
   }).join("");
 }
 
 async function check(tab, width, building) {
   // The window is tall enough that a phone's trace, which lies over its foot, clears the board.
-  const size = { width, height: 2600, deviceScaleFactor: 1, mobile: false };
-  await tab.send("Emulation.setDeviceMetricsOverride", size);
+  await tab.resize(width, 2600);
   await tab.visit(`/?at=07:00&trace=${building}`);
-  const { data } = await tab.send("Page.captureScreenshot");
-  const ink = await tab.run(inkAcross, data);
+  const ink = await inkAcross(tab);
   assert.match(ink, /^#{3}\.{5,}#/, `No clear gap for ${building} at ${width} wide: ${ink}`);
 }
 

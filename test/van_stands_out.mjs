@@ -3,6 +3,7 @@
 // doesn't matter which styles do it.
 import assert from "node:assert/strict";
 import { withTab } from "./chromium.mjs";
+import { blueShare, contrast, screenshot } from "./pixels.mjs";
 
 const moments = [
   { address: "/?at=06:20", van: ["Hill School"] }, // The trip is due there.
@@ -11,89 +12,57 @@ const moments = [
   { address: "/?at=14:50&trace=ferry_hotel", van: [] }, // The hotel was cold, but has gone silent.
 ];
 
-// Runs in the page, and reads each building's line and its dot on the map from the screenshot.
-async function measure(screenshot) {
-  const bytes = Uint8Array.from(atob(screenshot), letter => letter.charCodeAt(0));
-  const picture = await createImageBitmap(new Blob([bytes]));
-  const canvas = new OffscreenCanvas(picture.width, picture.height).getContext("2d", {
-    willReadFrequently: true,
-  });
-  canvas.drawImage(picture, 0, 0);
-
+// Runs in the page. It finds each building's line, the words on it and its dot on the map.
+function findParts() {
   const all = (selector, within = document) => [...within.querySelectorAll(selector)];
-  const isBlue = ([red, , blue]) => blue - red > 80;
-
-  function pixels(element) {
-    const { x, y, width, height } = element.getBoundingClientRect();
-    const { data } = canvas.getImageData(x, y, width, height);
-    return Array.from({ length: data.length / 4 }, (_, i) => data.subarray(i * 4, i * 4 + 3));
-  }
-
-  function blueShare(element) {
-    const colors = pixels(element);
-    return colors.filter(isBlue).length / colors.length;
-  }
-
-  // WCAG's ratio, between the lightest and the darkest pixel of some words.
-  function contrast(words) {
-    const linear = part => (part <= 10 ? part / 255 / 12.92 : ((part / 255 + 0.055) / 1.055) ** 2.4);
-    const light = pixels(words).map(
-      ([red, green, blue]) => 0.2126 * linear(red) + 0.7152 * linear(green) + 0.0722 * linear(blue),
-    );
-    return (Math.max(...light) + 0.05) / (Math.min(...light) + 0.05);
-  }
+  const boxOf = part => part.getBoundingClientRect().toJSON();
 
   function shownWords(row) {
     const nodes = all("*", row).flatMap(element => [...element.childNodes]);
-    const ranges = nodes.filter(node => node instanceof Text && node.data.trim()).map(node => {
+    const words = nodes.filter(node => node instanceof Text && node.data.trim()).map(node => {
       const range = new Range();
       range.selectNode(node);
-      return range;
+      return { name: node.data, box: boxOf(range) };
     });
-    return ranges.filter(range => range.getBoundingClientRect().width > 0);
+    return words.filter(({ box }) => box.width > 0);
   }
 
+  const rows = all(".board tbody tr");
   return {
-    lines: all(".board tbody tr").map(row => ({
+    lines: rows.map(row => ({
       name: row.querySelector(".name").textContent,
-      blueShare: blueShare(row),
+      box: boxOf(row),
       hasBoldStatus: getComputedStyle(row.querySelector(".verdict")).fontWeight >= 700,
-      faintWords: shownWords(row).filter(words => contrast(words) < 3).map(String),
     })),
-    blueOnMap: all(".station")
-      .filter(station => blueShare(station.querySelector(".dot")) > 0.6)
-      .map(station => station.textContent),
+    words: rows.flatMap(shownWords),
+    dots: all(".station").map(it => ({ name: it.textContent, box: boxOf(it.querySelector(".dot")) })),
   };
 }
 
-async function check(tab, { address, pointAt, van }, screen) {
+async function check(tab, { address, pointAt = "h1", van }, screen) {
   await tab.visit(address);
-  const point = await tab.run(selector => {
-    const box = document.querySelector(selector).getBoundingClientRect();
-    return { x: box.x + box.width / 2, y: box.y + box.height / 2 };
-  }, pointAt ?? "h1");
-  await tab.send("Input.dispatchMouseEvent", { type: "mouseMoved", ...point });
+  await tab.send("Input.dispatchMouseEvent", { type: "mouseMoved", ...(await tab.middleOf(pointAt)) });
+  const picture = await screenshot(tab);
+  const { lines, words, dots } = await tab.run(findParts);
 
-  const { data } = await tab.send("Page.captureScreenshot");
-  const { lines, blueOnMap } = await tab.run(measure, data);
-  const names = isChosen => lines.filter(isChosen).map(line => line.name);
+  const blue = part => blueShare(picture.colorsIn(part.box));
+  const isFaint = part => contrast(picture.colorsIn(part.box)) < 3;
+  const names = (parts, isChosen) => parts.filter(isChosen).map(part => part.name);
   const where = `at ${address}, ${screen}`;
   assert.equal(lines.length, 16);
-  assert.deepEqual(names(line => line.blueShare > 0.75), van, `Lines filled with blue ${where}`);
-  assert.deepEqual(names(line => line.blueShare > 0.15), van, `Lines with much blue ${where}`);
-  assert.deepEqual(names(line => line.hasBoldStatus), van, `Lines with a bold status ${where}`);
-  assert.deepEqual(lines.flatMap(line => line.faintWords), [], `Words too faint to read ${where}`);
-  assert.deepEqual(blueOnMap, van, `Blue dots on the map ${where}`);
+  assert.deepEqual(names(lines, line => blue(line) > 0.75), van, `Lines filled with blue ${where}`);
+  assert.deepEqual(names(lines, line => blue(line) > 0.15), van, `Lines with much blue ${where}`);
+  assert.deepEqual(names(lines, line => line.hasBoldStatus), van, `Lines with a bold status ${where}`);
+  assert.deepEqual(names(words, isFaint), [], `Words too faint to read ${where}`);
+  assert.deepEqual(names(dots, dot => blue(dot) > 0.6), van, `Blue dots on the map ${where}`);
 }
 
 await withTab(async tab => {
   for (const width of [360, 1440]) {
     // The window is tall enough that a phone's trace, which lies over its foot, clears the map.
-    const size = { width, height: 2600, deviceScaleFactor: 1, mobile: false };
-    await tab.send("Emulation.setDeviceMetricsOverride", size);
+    await tab.resize(width, 2600);
     for (const scheme of ["light", "dark"]) {
-      const features = [{ name: "prefers-color-scheme", value: scheme }];
-      await tab.send("Emulation.setEmulatedMedia", { features });
+      await tab.setColorScheme(scheme);
       for (const moment of moments) await check(tab, moment, `${width} wide and ${scheme}`);
     }
   }
