@@ -3,4 +3,4 @@
 set -e
 stet build
 SITE=site/tmp/site test/moments_look_the_same.mjs 1
-SITE=site/tmp/site test/complaints_look_the_same.sh 1
+SITE=site/tmp/site test/complaints_look_the_same.mjs 1
