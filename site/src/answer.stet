@@ -204,7 +204,7 @@ pub proof fn no_caller_is_brushed_off(
   claim log.entries[minute].readings.get(building) is some(measured)
     and -30 <= measured - water.should_be(log, building.distance, minute) <= 30
 
-  claim log.entries[water.departure(log, building.distance, minute)].boiler == :steady
+  claim not water.is_trip_water(log, building.distance, minute)
   claim not is_called_for(log, building, minute)
 
   prove spells.status_at(log, building, minute) == :as_expected

@@ -43,7 +43,7 @@ pub fn Board.new(log: Log) -> Board {
   // The pipes hold cool water just where the water left in a trip.
   claim every distance: Distance {
     (any slug in result.slugs { slug.back < distance <= slug.front })
-      == (log.entries[water.departure(log, distance, log.now())].boiler != :steady)
+      == water.is_trip_water(log, distance, log.now())
   }
 
   found = trips.find(log)

@@ -29,8 +29,7 @@ pub spec fn reads_short(log: Log, building: Building, minute: DayMinute) -> Bool
 pub spec fn reads_a_trip(log: Log, building: Building, minute: DayMinute) -> Bool {
   require minute <= log.now()
 
-  log.entries[minute].readings.has(building)
-    and log.entries[water.departure(log, building.distance, minute)].boiler != :steady
+  log.entries[minute].readings.has(building) and water.is_trip_water(log, building.distance, minute)
 }
 
 // A short reading calls for the van, and the call lasts while the meter reads a trip's water.
@@ -115,11 +114,10 @@ pub fn Meter.next(self, log: Log, building: Building, minute: DayMinute) -> Mete
 fn judge(log: Log, building: Building, reading: Reading, was_called_for: Bool) -> Verdict {
   journey = water.journey(log, building.distance, reading.minute)
   difference = reading.temperature - journey.expected
-  left_in_trip = log.entries[journey.left].boiler != :steady
   if difference < -tolerance { return :cold_by_itself }
-  if was_called_for and left_in_trip { return :call_held }
+  if was_called_for and journey.left_in_trip() { return :call_held }
   if difference > tolerance { return :too_warm }
-  if left_in_trip { :cooled_by_trip } else { :as_expected }
+  if journey.left_in_trip() { :cooled_by_trip } else { :as_expected }
 }
 
 // Looks back past the readings that would only have held a call, to the minute that settled it.
@@ -223,7 +221,7 @@ pub fn Meter.last_shortfall(self, log: Log, building: Building) -> Shortfall? {
 pub proof fn a_trip_never_ends_a_call(log: Log, building: Building, minute: DayMinute) {
   require clock.midnight < minute <= log.now() and meter(log, building, minute - 1).needs_van()
   require log.entries[minute].readings.has(building)
-  require log.entries[water.departure(log, building.distance, minute)].boiler != :steady
+  require water.is_trip_water(log, building.distance, minute)
   claim meter(log, building, minute).needs_van()
 }
 

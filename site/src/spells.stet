@@ -35,7 +35,7 @@ pub spec fn status_at(log: Log, building: Building, minute: DayMinute) -> Status
 
   require minute <= log.now()
 
-  in_trip = log.entries[water.departure(log, building.distance, minute)].boiler != :steady
+  in_trip = water.is_trip_water(log, building.distance, minute)
   measured = log.entries[minute].readings.get(building)
     else return if in_trip { :silent_in_trip } else { :silent }
 
@@ -124,7 +124,7 @@ fn one_minute(log: Log, building: Building, minute: DayMinute, meter: Meter) -> 
   proved require meters.is_fair(log, building, minute, meter)
   claim result.start == minute and result.end == minute + 1 and is_true(log, building, result)
 
-  left_in_trip = log.entries[water.departure(log, building.distance, minute)].boiler != :steady
+  left_in_trip = water.journey(log, building.distance, minute).left_in_trip()
   coldest = if meter.is_silent() { none } else { meter.latest() }
   Spell { start: minute, end: minute + 1, status: status(meter, left_in_trip), coldest }
 }
@@ -148,6 +148,5 @@ pub proof fn spells_agree_with_the_line(log: Log, building: Building, minute: Da
   prove line.meter == meters.meter(log.until(minute), building, minute)
   prove meters.is_fair(log.until(minute), building, minute, line.meter)
   prove status_at(log, building, minute) == status_at(log.until(minute), building, minute)
-  prove (line.arrival is some(:here(_)))
-    == (log.entries[water.departure(log, building.distance, minute)].boiler != :steady)
+  prove (line.arrival is some(:here(_))) == water.is_trip_water(log, building.distance, minute)
 }

@@ -137,7 +137,7 @@ pub proof fn no_shortage_is_rounded_away(
   claim log.entries[minute].readings.get(building) is some(measured)
     and -30 <= measured - water.should_be(log, building.distance, minute) <= 30
 
-  claim log.entries[water.departure(log, building.distance, minute)].boiler == :steady
+  claim not water.is_trip_water(log, building.distance, minute)
   claim not meters.is_called_for(log, building, minute)
 
   each_minute_is_counted_once(log, building, since, found, Tally(found))

@@ -19,7 +19,6 @@ pub data Trace {
   meter: Meter,
   reading: Reading,
   journey: Journey,
-  boiler: Boiler,
   stops: List<Stop>,
 }
 
@@ -42,7 +41,7 @@ pub fn latest(log: Log, building: Building) -> Trace? {
   claim if result is some(found) {
     found.building == building
       and found.meter == meters.meter(log, building, log.now())
-      and found.boiler == log.entries[found.journey.left].boiler
+      and found.journey.boiler == log.entries[found.journey.left].boiler
       and every minute in found.reading.minute + 1..=log.now() {
         not log.entries[minute].readings.has(building)
       }
@@ -80,7 +79,7 @@ pub fn latest(log: Log, building: Building) -> Trace? {
     stops.push(Stop { building: passed, minute, sample: sample(log, journey.left, passed, minute) })
   }
 
-  Trace { building, meter, reading, journey, boiler: log.entries[journey.left].boiler, stops }
+  Trace { building, meter, reading, journey, stops }
 }
 
 // A stop has its meter's reading from that minute, unless later water had got there by then.
@@ -103,7 +102,7 @@ fn sample(log: Log, left: Int, building: Building, minute: Int) -> Sample {
 // Where the water came from, as the operator might tell a caller.
 pub fn Trace.story(self) -> Text {
   day = if @journey.left < clock.midnight { " yesterday" } else { "" }
-  "This water left the plant at {clock.text(@journey.left)}{day}{circumstance(@boiler)} at "
+  "This water left the plant at {clock.text(@journey.left)}{day}{circumstance(@journey.boiler)} at "
     + "{degrees(@journey.left_at)}. After {clock.span(@journey.minutes())} in the pipes, it "
     + "should have arrived at {degrees(@journey.expected)}."
 }
@@ -129,5 +128,5 @@ pub fn Trace.conclusion(self, now: Int) -> Text {
 
 // This ends the story of a spell's reading. It gives no orders, since the line may have changed.
 pub fn Trace.past_status(self) -> Text {
-  "Its status then was “{spells.status(@meter, @boiler != :steady).label}”."
+  "Its status then was “{spells.status(@meter, @journey.left_in_trip()).label}”."
 }

@@ -1,7 +1,7 @@
 // The flow model. Water moves through the pipes in order and without mixing, pushed along by what
 // the plant pumps behind it, and it cools a little for each minute that it spends on the way.
 import ./clock { DayMinute }
-import ./log { Log, Tenths }
+import ./log { Boiler, Log, Tenths }
 import ./network { Distance }
 
 const ground_temperature = 50
@@ -9,22 +9,26 @@ const ground_temperature = 50
 // After this many minutes in the pipes, water would have lost half its warmth to the ground.
 const half_cooled_after = 2_400
 
-// Where some water came from, and how warm that should leave it.
-pub data Journey { left: Int, left_at: Tenths, arrived: Int, expected: Tenths }
+// Where some water came from, and how warm that should leave it. `boiler` is as it stood then.
+pub data Journey { left: Int, left_at: Tenths, boiler: Boiler, arrived: Int, expected: Tenths }
 
 pub fn Journey.minutes(self) -> Int { @arrived - @left }
+
+pub fn Journey.left_in_trip(self) -> Bool { @boiler != :steady }
 
 // The journey of the water that was at this distance in the minute `arrived`.
 pub fn journey(log: Log, distance: Distance, arrived: DayMinute) -> Journey {
   require arrived <= log.now()
   claim result.arrived == arrived and result.left == departure(log, distance, arrived)
   claim result.left_at == log.entries[result.left].supply
+  claim result.boiler == log.entries[result.left].boiler
+  claim result.left_in_trip() == is_trip_water(log, distance, arrived)
   claim result.expected == cooled(result.left_at, result.minutes())
   claim result.expected == should_be(log, distance, arrived)
 
   left = departure(log, distance, arrived)
-  left_at = log.entries[left].supply
-  Journey { left, left_at, arrived, expected: cooled(left_at, arrived - left) }
+  (left_at, boiler) = (log.entries[left].supply, log.entries[left].boiler)
+  Journey { left, left_at, boiler, arrived, expected: cooled(left_at, arrived - left) }
 }
 
 // The model's answer for that water, for claims to use. It keeps 2,400 / (2,400 + its minutes on
@@ -36,6 +40,13 @@ pub spec fn should_be(log: Log, distance: Distance, arrived: DayMinute) -> Int {
 
   left = departure(log, distance, arrived)
   50 + (log.entries[left].supply - 50) * 2_400 / (2_400 + (arrived - left))
+}
+
+// Whether that water left the plant in a trip, for claims to use.
+pub spec fn is_trip_water(log: Log, distance: Distance, arrived: DayMinute) -> Bool {
+  require arrived <= log.now()
+
+  log.entries[departure(log, distance, arrived)].boiler != :steady
 }
 
 // The minute in which that water left the plant.

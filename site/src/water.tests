@@ -11,7 +11,7 @@ test "a journey adds up the flow of each minute on the way" {
   slow = steady(5) + [Entry { flow: 2_000, supply: 600 }] + steady(24, flow: 2_000)
   log = from_midnight(slow + steady(31, flow: 10_000))
   expect journey(log, 350_000, at(1, 0))
-    == Journey { left: at(0, 5), left_at: 600, arrived: at(1, 0), expected: 587 }
+    == Journey { left: at(0, 5), left_at: 600, boiler: :steady, arrived: at(1, 0), expected: 587 }
 }
 
 test "even at the slowest flow, the far end's water at midnight has a departure" {
