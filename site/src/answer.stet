@@ -24,7 +24,7 @@ pub type Answer {
 
 // The van was wanted from its start up to its end, and in neither of the minutes round that.
 spec fn is_whole_call(log: Log, building: Building, call: VanCall) -> Bool {
-  end = call.end else log.now() + 1
+  end = call.end else log.end()
   call.start < end
     and (call.end is none or end <= log.now())
     and (every minute in call.start..end { is_called_for(log, building, minute) })
@@ -35,18 +35,18 @@ spec fn is_whole_call(log: Log, building: Building, call: VanCall) -> Bool {
 // These are the calls that stood in any minute from `since` on, with their real times.
 spec fn are_all_calls(log: Log, building: Building, since: DayMinute, calls: [VanCall]) -> Bool {
   (every call in calls {
-    is_whole_call(log, building, call) and (call.end else log.now() + 1) > since
+    is_whole_call(log, building, call) and (call.end else log.end()) > since
   })
     and every minute in since..=log.now() {
       not is_called_for(log, building, minute)
-        or any call in calls { call.start <= minute < (call.end else log.now() + 1) }
+        or any call in calls { call.start <= minute < (call.end else log.end()) }
     }
 }
 
 // The trip's water is still to come, or was there in one of these minutes.
 spec fn matters(log: Log, distance: Distance, since: DayMinute, trip: Trip) -> Bool {
   water.departure(log, distance, log.now()) < trip.start or any minute in since..=log.now() {
-    trip.start <= water.departure(log, distance, minute) < (trip.end else log.entries.size)
+    trip.start <= water.departure(log, distance, minute) < (trip.end else log.end())
   }
 }
 
@@ -86,12 +86,12 @@ fn van_calls(log: Log, building: Building, since: DayMinute, found: [Spell]) -> 
   var calls = List<VanCall>()
   for done, spell in found {
     invariant every call in calls {
-      is_whole_call(log, building, call) and (call.end else log.now() + 1) > since
+      is_whole_call(log, building, call) and (call.end else log.end()) > since
     }
 
     invariant every earlier in found[..done] {
       earlier.status != :van_called_for or any call in calls {
-        call.start <= earlier.start and (call.end else log.now() + 1) == earlier.end
+        call.start <= earlier.start and (call.end else log.end()) == earlier.end
       }
     }
 
@@ -122,7 +122,7 @@ fn van_call(log: Log, building: Building, spell: Spell) -> VanCall? {
   claim if result is some(call) {
     call.start <= spell.start
       and (call.end is none) == (spell.end > log.now())
-      and (call.end else log.now() + 1) == spell.end
+      and (call.end else log.end()) == spell.end
       and if not is_called_for(log, building, spell.end) { is_whole_call(log, building, call) }
   }
 
@@ -146,9 +146,7 @@ fn visit(log: Log, distance: Distance, since: DayMinute, trip: Trip) -> Visit? {
 
   // If it has passed, this is the first of those minutes in which it was there.
   prove if arrival is :passed(came, _) {
-    trip.start
-      <= water.departure(log, distance, max(came, since))
-      < (trip.end else log.entries.size)
+    trip.start <= water.departure(log, distance, max(came, since)) < (trip.end else log.end())
   }
 
   left = trip.coldest_departure(log)

@@ -175,7 +175,7 @@ fn call_notes(log: Log) -> List<Note> {
   // Each caller is answered from the log as it stood then. Going backward, one copy serves them
   // all.
   var then = copy log
-  for minute in reverse clock.midnight..log.now() + 1 {
+  for minute in reverse clock.midnight..log.end() {
     invariant every later in minute..=log.now() {
       log.entries[later].call is none
         or any note in found { note.minute == later and note.happening is :called(_, _) }

@@ -51,6 +51,14 @@ pub fn Log.new(take entries: List<Entry>) -> Log {
 // The minute of the latest entry.
 pub fn Log.now(self) -> DayMinute { @entries.size - 1 }
 
+// The first minute that hasn't been played. A trip, a call for the van or a spell that's still
+// going on runs up to this.
+pub fn Log.end(self) -> Int {
+  claim result == @now() + 1
+
+  @entries.size
+}
+
 pub fn Log.latest(self) -> read Entry { @entries[@now()] }
 
 // The log as it stood at an earlier minute.

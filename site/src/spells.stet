@@ -47,7 +47,7 @@ pub spec fn status_at(log: Log, building: Building, minute: DayMinute) -> Status
 // Each of its minutes had its status, and unless it's silent, it has the first of its coldest
 // readings.
 pub spec fn is_true(log: Log, building: Building, spell: Spell) -> Bool {
-  spell.start < spell.end <= log.now() + 1
+  spell.start < spell.end <= log.end()
     and (every minute in spell.start..spell.end {
       status_at(log, building, minute) == spell.status
     })
@@ -73,7 +73,7 @@ spec fn follow_on(found: [Spell]) -> Bool {
 // They run from `since` through the log's latest minute, and leave no minute out.
 pub spec fn are_all_spells(log: Log, building: Building, since: DayMinute, found: [Spell]) -> Bool {
   found.first()?.start == since
-    and found.last()?.end == log.now() + 1
+    and found.last()?.end == log.end()
     and follow_on(found)
     and (every spell in found { since <= spell.start and is_true(log, building, spell) })
     and every minute in since..=log.now() {

@@ -86,7 +86,7 @@ spec fn minutes_with(
   to: Int,
   status: Status,
 ) -> Int {
-  require to <= log.now() + 1
+  require to <= log.end()
   claim 0 <= result <= max(to - from, 0)
   claim if result == to - from {
     every minute in from..to { status_at(log, building, minute) == status }
@@ -108,7 +108,7 @@ pub proof fn each_minute_is_counted_once(
   require since <= log.now() and spells.are_all_spells(log, building, since, found)
   require Tally(found) == tally
 
-  spec end = log.now() + 1
+  spec end = log.end()
   claim tally.own_fault == minutes_with(log, building, since, end, :van_called_for)
   claim tally.trip == minutes_with(log, building, since, end, :cool_from_trip)
   claim tally.good == minutes_with(log, building, since, end, :as_expected)
@@ -180,7 +180,7 @@ proof fn spell_adds_its_minutes(
 }
 
 proof fn each_minute_has_one_status(log: Log, building: Building, from: DayMinute, to: Int) {
-  require from <= to <= log.now() + 1
+  require from <= to <= log.end()
   claim Status.all.sum(status => minutes_with(log, building, from, to, status)) == to - from
 
   if to > from { each_minute_has_one_status(log, building, from, to - 1) }

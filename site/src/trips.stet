@@ -16,8 +16,8 @@ pub type Arrival =
 
 // Whether this is one whole trip of the log.
 pub spec fn is_logged(log: Log, trip: Trip) -> Bool {
-  end = trip.end else log.entries.size
-  0 <= trip.start < end <= log.entries.size
+  end = trip.end else log.end()
+  0 <= trip.start < end <= log.end()
     and (trip.start == 0 or log.entries[trip.start - 1].boiler == :steady)
     and (trip.end is none or (end <= log.now() and log.entries[end].boiler == :steady))
     and every minute in trip.start..end { log.entries[minute].boiler != :steady }
@@ -31,7 +31,7 @@ pub spec fn are_all_trips(log: Log, trips: [Trip]) -> Bool {
     })
     and every minute in 0..=log.now() {
       is_steady(log, minute)
-        or any trip in trips { trip.start <= minute < (trip.end else log.entries.size) }
+        or any trip in trips { trip.start <= minute < (trip.end else log.end()) }
     }
 }
 
@@ -102,15 +102,15 @@ pub fn Trip.arrival(self, log: Log, distance: Distance) -> Arrival {
 
 // The minute in which the trip's coldest water has left so far, and the earliest on a tie.
 pub fn Trip.coldest_departure(self, log: Log) -> Int {
-  require 0 <= @start < (@end else log.entries.size) <= log.entries.size
-  claim @start <= result < (@end else log.entries.size)
-  claim every minute in @start..(@end else log.entries.size) {
+  require 0 <= @start < (@end else log.end()) <= log.end()
+  claim @start <= result < (@end else log.end())
+  claim every minute in @start..(@end else log.end()) {
     log.entries[result].supply <= log.entries[minute].supply
       and (minute >= result or log.entries[result].supply < log.entries[minute].supply)
   }
 
   var coldest = @start
-  for minute in @start..(@end else log.entries.size) {
+  for minute in @start..(@end else log.end()) {
     if log.entries[minute].supply < log.entries[coldest].supply { coldest = minute }
   }
 
@@ -165,6 +165,7 @@ pub spec fn fits_the_water(log: Log, distance: Distance, notice: Arrival?) -> Bo
 // The stretch of the pipes that a trip's water fills, as distances from the plant.
 pub data Slug { back: Int, front: Int }
 
+// While the boiler is still out, the slug reaches back to the plant.
 pub fn Trip.slug(self, log: Log) -> Slug {
   Slug { back: water.traveled(log, @end else log.now()), front: water.traveled(log, @start) }
 }
