@@ -2,7 +2,7 @@
 import ./clock { DayMinute }
 import ./log { Log, Tenths }
 import ./network { Building }
-import ./water
+import ./water { Journey }
 
 // A reading within three degrees of what's expected is put down to the meter and the model.
 pub const tolerance = 30
@@ -93,7 +93,8 @@ pub fn meter(log: Log, building: Building, minute: DayMinute) -> Meter {
     else return :silent(last_reading(log, building, minute))
 
   reading = Reading { minute, temperature }
-  :reporting(reading, judge(log, building, reading, had_call(log, building, minute - 1)))
+  was_called_for = grounds_for_van(log, building, minute - 1) is not none
+  :reporting(reading, judge(log, building, reading, was_called_for))
 }
 
 // The same meter a minute later. This spares a walk through the day from looking back at each step.
@@ -113,27 +114,37 @@ pub fn Meter.next(self, log: Log, building: Building, minute: DayMinute) -> Mete
 // there, a new fault shows only if it makes the building colder still.
 fn judge(log: Log, building: Building, reading: Reading, was_called_for: Bool) -> Verdict {
   journey = water.journey(log, building.distance, reading.minute)
-  difference = reading.temperature - journey.expected
-  if difference < -tolerance { return :cold_by_itself }
+  if is_short(reading.temperature, journey) { return :cold_by_itself }
   if was_called_for and journey.left_in_trip() { return :call_held }
-  if difference > tolerance { return :too_warm }
+  if reading.temperature - journey.expected > tolerance { return :too_warm }
   if journey.left_in_trip() { :cooled_by_trip } else { :as_expected }
 }
 
-// Looks back past the readings that would only have held a call, to the minute that settled it.
-fn had_call(log: Log, building: Building, until: Int) -> Bool {
+fn is_short(temperature: Tenths, journey: Journey) -> Bool {
+  journey.expected - temperature > tolerance
+}
+
+// The minute of the latest short reading, if the call for the van that it made still stood at
+// `until`. Readings of a trip's water hold a call, so this looks back past those and no others.
+fn grounds_for_van(log: Log, building: Building, until: Int) -> DayMinute? {
   require until <= log.now()
-  claim result == is_called_for(log, building, until)
-
-  for minute in reverse clock.midnight..until + 1 {
-    invariant is_called_for(log, building, until) == is_called_for(log, building, minute - 1)
-
-    temperature = log.entries[minute].readings.get(building) else return false
-    verdict = judge(log, building, Reading { minute, temperature }, was_called_for: true)
-    if verdict != :call_held { return verdict == :cold_by_itself }
+  claim (result is not none) == is_called_for(log, building, until)
+  claim if result is some(short) {
+    short <= until and every minute in short..=until { is_called_for(log, building, minute) }
   }
 
-  false
+  for minute in reverse clock.midnight..until + 1 {
+    invariant every held in minute - 1..=until {
+      is_called_for(log, building, held) == is_called_for(log, building, minute - 1)
+    }
+
+    temperature = try log.entries[minute].readings.get(building)
+    journey = water.journey(log, building.distance, minute)
+    if is_short(temperature, journey) { return minute }
+    if not journey.left_in_trip() { return none }
+  }
+
+  none
 }
 
 // The first minute of the call for the van that stood in this minute.
@@ -143,26 +154,8 @@ pub fn call_began(log: Log, building: Building, stood: DayMinute) -> DayMinute {
   claim result <= stood and not is_called_for(log, building, result - 1)
   claim every minute in result..=stood { is_called_for(log, building, minute) }
 
-  // Only a short reading begins a call, so it's the earliest of them since the van was last free.
   var began = stood
-  for minute in reverse clock.midnight..stood + 1 {
-    invariant began <= stood and minute - 1 <= began
-    invariant every later in began..=stood { is_called_for(log, building, later) }
-    invariant every held in minute..began {
-      is_called_for(log, building, held) == is_called_for(log, building, minute - 1)
-    }
-
-    invariant if began < minute {
-      began == stood
-    } else {
-      reads_short(log, building, began) or is_called_for(log, building, minute - 1)
-    }
-
-    temperature = log.entries[minute].readings.get(building) else break
-    verdict = judge(log, building, Reading { minute, temperature }, was_called_for: true)
-    if verdict == :cold_by_itself { began = minute } else if verdict != :call_held { break }
-  }
-
+  while grounds_for_van(log, building, began - 1) is some(earlier) { began = earlier }
   began
 }
 
