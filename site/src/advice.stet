@@ -4,7 +4,6 @@ import ./clock
 import ./log { Log }
 import ./meters { is_called_for }
 import ./network { Building }
-import ./water
 import ./words { degrees }
 
 pub fn van_stops(board: Board) -> List<Line> { board.lines.filter(line => line.meter.needs_van()) }
@@ -46,8 +45,7 @@ pub fn headline(board: Board) -> Text {
 pub proof fn the_all_clear_is_never_false(log: Log, building: Building) {
   require headline(Board(log)) == "No building needs the van."
   claim not is_called_for(log, building, log.now())
-  claim log.latest().readings.get(building) is some(measured)
-    and -30 <= measured - water.should_be(log, building.distance, log.now()) <= 30
+  claim meters.reads_as_it_should(log, building, log.now())
 
   spec line = Board(log).line(building)
   prove line.building == building

@@ -189,8 +189,7 @@ pub fn Answer.sentences(self) -> List<Text> {
   said
 }
 
-// A caller is never told of no lack of heat unless, in every one of those minutes, the meter sent a
-// reading of steady water that was within three degrees of what it should have been.
+// A caller is never told of no lack of heat unless every one of those minutes was sound.
 pub proof fn no_caller_is_brushed_off(
   log: Log,
   building: Building,
@@ -199,11 +198,7 @@ pub proof fn no_caller_is_brushed_off(
 ) {
   require since <= minute <= log.now()
   require Answer(log, building, since).sentences().has("The meter showed no lack of heat.")
-  claim log.entries[minute].readings.get(building) is some(measured)
-    and -30 <= measured - water.should_be(log, building.distance, minute) <= 30
-
-  claim not water.is_trip_water(log, building.distance, minute)
-  claim not is_called_for(log, building, minute)
+  claim meters.is_sound_minute(log, building, minute)
 
   prove spells.status_at(log, building, minute) == :as_expected
 }

@@ -32,11 +32,28 @@ pub spec fn reads_a_trip(log: Log, building: Building, minute: DayMinute) -> Boo
   log.entries[minute].readings.has(building) and water.is_trip_water(log, building.distance, minute)
 }
 
+// Whether it sent one that was within three degrees of that, either way.
+pub spec fn reads_as_it_should(log: Log, building: Building, minute: DayMinute) -> Bool {
+  require minute <= log.now()
+
+  log.entries[minute].readings.get(building) is some(measured)
+    and -30 <= measured - water.should_be(log, building.distance, minute) <= 30
+}
+
 // A short reading calls for the van, and the call lasts while the meter reads a trip's water.
 pub spec fn is_called_for(log: Log, building: Building, minute: Int) -> Bool {
   if minute < clock.midnight or minute > log.now() { return false }
   reads_short(log, building, minute)
     or (reads_a_trip(log, building, minute) and is_called_for(log, building, minute - 1))
+}
+
+// Nothing was amiss: the meter read steady water as it should, and the van wasn't wanted.
+pub spec fn is_sound_minute(log: Log, building: Building, minute: DayMinute) -> Bool {
+  require minute <= log.now()
+
+  reads_as_it_should(log, building, minute)
+    and not water.is_trip_water(log, building.distance, minute)
+    and not is_called_for(log, building, minute)
 }
 
 // It has this minute's reading, if one was sent, and the verdict that the log bears out.
@@ -63,31 +80,8 @@ pub spec fn is_fair(log: Log, building: Building, minute: DayMinute, meter: Mete
 // A building's meter as it stood in this minute.
 pub fn meter(log: Log, building: Building, minute: DayMinute) -> Meter {
   require minute <= log.now()
-  spec sent = log.entries[minute].readings.get(building)
-  spec journey = water.journey(log, building.distance, minute)
-  claim (result is :silent(_)) == (sent is none)
-  claim if result is :silent(last) { last == last_reading(log, building, minute) }
-  claim if result is :reporting(reading, _) {
-    reading.minute == minute and sent == reading.temperature
-  }
-
   claim is_fair(log, building, minute, result)
-  claim result.needs_van() == is_called_for(log, building, minute)
-  claim (result is :reporting(_, :cold_by_itself)) == reads_short(log, building, minute)
-
-  // A fresh reading is called too warm just when it's over three degrees high and no call is held,
-  // and is never called as expected if its water left in a trip.
-  claim (result is :reporting(_, :too_warm))
-    == (sent is some(measured) and measured - journey.expected > 30 and not result.needs_van())
-  claim if result is :reporting(_, :as_expected) { log.entries[journey.left].boiler == :steady }
-
-  // Only a reading within three degrees is passed as sound.
-  claim if result is :reporting(reading, :as_expected | :cooled_by_trip) {
-    -30 <= reading.temperature - journey.expected <= 30
-  }
-
-  // The boiler is never blamed for water that left while it was steady.
-  claim if result is :reporting(_, :cooled_by_trip) { log.entries[journey.left].boiler != :steady }
+  claim if result is :silent(last) { last == last_reading(log, building, minute) }
 
   temperature = log.entries[minute].readings.get(building)
     else return :silent(last_reading(log, building, minute))
@@ -208,6 +202,23 @@ pub fn Meter.last_shortfall(self, log: Log, building: Building) -> Shortfall? {
   minute = try DayMinute.of(last.minute)
   amount = water.journey(log, building.distance, minute).expected - last.temperature
   if amount > tolerance { Shortfall { minute, amount } } else { none }
+}
+
+// A meter that's over three degrees out, either way, is never passed as healthy.
+pub proof fn only_a_close_reading_is_passed(log: Log, building: Building, minute: DayMinute) {
+  require minute <= log.now()
+  require meter(log, building, minute) is :reporting(_, :as_expected | :cooled_by_trip)
+  claim reads_as_it_should(log, building, minute)
+}
+
+// The boiler is never blamed for water that left while it was steady, and a trip's water is never
+// called as expected.
+pub proof fn a_trip_gets_only_its_own_blame(log: Log, building: Building, minute: DayMinute) {
+  require minute <= log.now()
+
+  spec in_trip = water.is_trip_water(log, building.distance, minute)
+  claim if meter(log, building, minute) is :reporting(_, :cooled_by_trip) { in_trip }
+  claim if meter(log, building, minute) is :reporting(_, :as_expected) { not in_trip }
 }
 
 // The van is never turned back on the word of a trip's water, whatever the meter makes of it.

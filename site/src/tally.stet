@@ -4,7 +4,6 @@ import ./log { Log }
 import ./meters
 import ./network { Building }
 import ./spells { Spell, Status, status_at }
-import ./water
 
 // `unjudged` has the minutes in which the meter was silent or read high. Those show neither a lack
 // of heat nor good heat.
@@ -123,8 +122,7 @@ pub proof fn each_minute_is_counted_once(
   each_minute_has_one_status(log, building, since, end)
 }
 
-// The share is never 100% unless, in every one of those minutes, the meter sent a reading of steady
-// water that was within three degrees of what it should have been.
+// The share is never 100% unless every one of those minutes was sound.
 pub proof fn no_shortage_is_rounded_away(
   log: Log,
   building: Building,
@@ -134,11 +132,7 @@ pub proof fn no_shortage_is_rounded_away(
 ) {
   require since <= minute <= log.now() and spells.are_all_spells(log, building, since, found)
   require Tally(found).good_percent() >= 100
-  claim log.entries[minute].readings.get(building) is some(measured)
-    and -30 <= measured - water.should_be(log, building.distance, minute) <= 30
-
-  claim not water.is_trip_water(log, building.distance, minute)
-  claim not meters.is_called_for(log, building, minute)
+  claim meters.is_sound_minute(log, building, minute)
 
   each_minute_is_counted_once(log, building, since, found, Tally(found))
   prove status_at(log, building, minute) == :as_expected
