@@ -5,6 +5,7 @@ import ./clock
 import ./complaint_view { ComplaintPanel }
 import ./controls_view { Controls }
 import ./diary_view { Diary }
+import ./help_view { Help }
 import ./keys
 import ./map_view { NetworkMap }
 import ./meters
@@ -62,7 +63,7 @@ view Page() {
         }
       </aside>
     </div>
-    <keys.Help/>
+    <Help/>
   </main>
 }
 

@@ -1,7 +1,7 @@
 // The buttons that drive the replay.
 import icons { Icon }
 import ./clock
-import ./keys
+import ./help_view { open_help }
 import ./replay { Speed }
 
 const skip_minutes = 10
@@ -36,6 +36,6 @@ pub view Controls() {
         <option value={speed.name}>"{speed.minutes_a_second} min/s"</option>
       }
     </select>
-    <button class="icon" aria-label="Help" on.click={keys.show_help()}>"?"</button>
+    <button class="icon" aria-label="Help" on.click={open_help()}>"?"</button>
   </div>
 }

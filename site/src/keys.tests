@@ -20,17 +20,6 @@ test "the keys move the trace along the board, and close it" {
   expect tab.count(css(".trace")) == 0
 }
 
-test "the help pauses the replay, and Escape closes only the help" {
-  tab = open_tab("/")
-  for key in ["j", "p"] { tab.press(key) }
-  wait(1100ms)
-  tab.click("Help")
-  wait(2s)
-  expect time(tab) == "05:35" and tab.count(css("dialog")) == 1
-  tab.press("escape")
-  expect tab.count(css("dialog")) == 0 and tab.count(css(".trace")) == 1
-}
-
 test "Shift with the left arrow goes back an hour, and ? opens the help" {
   tab = open_tab("/")
   for key in ["shift+left", "?"] { tab.press(key) }
@@ -84,23 +73,6 @@ test "a complaint's fields keep their keys from the replay" {
   for key in ["left", "shift+right", "up", "down", "p", "j", "?"] { tab.press_in(field, key) }
   wait(1s)
   expect tab.texts(css(".play, .clock, aside h2, dialog h2")) == ["Play", "05:30", "Complaint"]
-}
-
-test "the help explains a complaint and its trace" {
-  tab = open_tab("/")
-  tab.click("Help")
-  for said in ["take a complaint", "Choose a spell to trace its coldest reading."] {
-    expect tab.has_text(css("dialog"), said)
-  }
-}
-
-test "the help explains the time short of heat" {
-  tab = open_tab("/")
-  tab.click("Help")
-  expect tab.has_text(
-    css("dialog"),
-    "adds up the time short of heat: from the building’s own fault",
-  )
 }
 
 test "the speed menu keeps P from the replay" {
