@@ -1,14 +1,14 @@
 // Where the replay has got to. The whole day is private to this module, so the views can only see
 // the part of it that has been played.
 import router
+import ./address
 import ./board { Board }
 import ./clock { DayMinute }
 import ./complaint { Complaint, usual_since }
+import ./focus
 import ./log { Entry, Log }
 import ./network { Building }
-
-// The page opens with the morning's trip on its way, and the rush still to come.
-const opening_minute = clock.at(5, 30)
+import ./tracing { Traced }
 
 pub table Speed | minutes_a_second: Int {
   slow          | 1
@@ -22,22 +22,20 @@ pub port Day {
   entries() -> List<Entry>
 }
 
-// A trace is of a line's latest reading, unless it has the minute of a spell's coldest one.
-pub data Traced { building: Building, coldest: DayMinute? = none }
-
 var whole_day = Log(Day.entries())
 
-pub var now: DayMinute = minute_in_address()
+pub var now: DayMinute = address.read_minute()
 pub var is_playing = false
 pub var speed = Speed.usual
-pub var traced: Traced? = trace_in_address()
-
-// It stays open behind a trace, and comes back when that's closed.
-pub var complaint: Complaint? = complaint_in_address()
 
 pub live played = @whole_day.until(@now)
 pub live arrivals = Board(@played)
 pub live is_over = @now == clock.last_minute
+
+pub var traced: Traced? = address.read_trace(@played)
+
+// It stays open behind a trace, and comes back when that's closed.
+pub var complaint: Complaint? = address.read_complaint(@now)
 
 // Plays or pauses. At the end of the day, it starts again from midnight.
 pub fn toggle() {
@@ -55,7 +53,7 @@ pub fn go_to(minute: Int) {
 
 // Moving the clock closes a spell's trace, so that's never of a minute that hasn't been played.
 fn set_clock(minute: DayMinute) {
-  if minute != @now and @traced?.coldest is not none { @traced = none }
+  if minute != @now and @traced?.past_reading is not none { @traced = none }
   @now = minute
 }
 
@@ -65,8 +63,8 @@ pub fn step(minutes: Int) { go_to(@now + minutes) }
 // return to them.
 fn travel(minute: Int, trace: Traced?, taken: Complaint?) {
   if minute != @now {
-    router.replace(address(@now, @traced, @complaint))
-    router.step(address(clock.within_day(minute), trace, taken))
+    router.replace(address.of(@now, @traced, @complaint))
+    router.step(address.of(clock.within_day(minute), trace, taken))
   }
 
   go_to(minute)
@@ -77,18 +75,13 @@ fn travel(minute: Int, trace: Traced?, taken: Complaint?) {
 // Goes to a minute, and traces that building's reading there, or else none.
 pub fn jump(minute: Int, building: Building?) {
   travel(minute, building.map(it => Traced { building: it }), @complaint)
-  if building is not none { show_trace() }
+  if building is not none { focus.enter_trace() }
 }
 
 pub fn trace_spell(building: Building, coldest: DayMinute) {
   pause()
-  @traced = Traced { building, coldest }
-  show_trace()
-}
-
-fn show_trace() {
-  Window.scroll_into_view("trace")
-  Window.focus("trace-heading")
+  @traced = Traced { building, past_reading: coldest }
+  focus.enter_trace()
 }
 
 pub fn toggle_trace(building: Building) {
@@ -102,13 +95,7 @@ pub fn move_trace(lines: Int) {
 }
 
 pub fn close_trace() {
-  trace = @traced else return
-  if trace.coldest is some(minute) {
-    Window.focus("spell-{minute}")
-  } else {
-    Window.focus("trace-{trace.building.name}")
-  }
-
+  if @traced is some(trace) { focus.leave_trace(trace) }
   @traced = none
 }
 
@@ -118,14 +105,13 @@ pub fn take_complaint() {
 
 pub fn open_complaint(minute: Int, taken: Complaint) {
   travel(minute, none, taken)
-  Window.scroll_into_view("complaint")
-  Window.focus("complaint-heading")
+  focus.enter_complaint()
 }
 
 pub fn amend_complaint(amended: Complaint) { @complaint = amended }
 
 pub fn close_complaint() {
-  if @complaint is not none { Window.focus("take-complaint") }
+  if @complaint is not none { focus.leave_complaint() }
   @complaint = none
 }
 
@@ -158,12 +144,11 @@ task write_address {
 
   // Browsers limit how often an address may change, so wait for a scrub to settle.
   await sleep(200ms)
-  router.replace(address(@now, @traced, @complaint))
+  router.replace(address.of(@now, @traced, @complaint))
 }
 
-// A link's panel may be below the board. Going only as far as its story leaves a wide window alone.
 task show_linked_panel {
-  if @traced is not none or @complaint is not none { Window.scroll_into_view("story") }
+  if @traced is not none or @complaint is not none { focus.scroll_to_linked_panel() }
 }
 
 task follow_history {
@@ -171,42 +156,11 @@ task follow_history {
   restart on router.url, router.arrival
 
   if router.arrival == :back_forward {
-    go_to(minute_in_address())
-    @traced = trace_in_address()
-    @complaint = complaint_in_address()
+    go_to(address.read_minute())
+    @traced = address.read_trace(@played)
+    @complaint = address.read_complaint(@now)
 
     // This changes `arrival`, so the next Back or Forward is noticed too.
-    router.replace(address(@now, @traced, @complaint))
+    router.replace(address.of(@now, @traced, @complaint))
   }
-}
-
-fn address(minute: Int, trace: Traced?, taken: Complaint?) -> Href {
-  var query = "?at={clock.text(minute)}"
-  if taken is some(shown) {
-    // Anything may have been typed. Only a colon is left unescaped, so that a time can be read.
-    since = shown.since.percent_encode().replace("%3A", ":")
-    query += "&complaint={shown.building.name}&since={since}"
-  }
-
-  if trace is some(shown) { query += "&trace={shown.building.name}" }
-  if trace?.coldest is some(coldest) { query += "&reading={clock.text(coldest)}" }
-  safe_href(query) else panic("a query is always a safe link")
-}
-
-fn minute_in_address() -> DayMinute { clock.parse(router.query("at") else "") else opening_minute }
-
-fn complaint_in_address() -> Complaint? {
-  building = try Building.from_name(try router.query("complaint"))
-  Complaint { building, since: router.query("since") else clock.text(usual_since(@now)) }
-}
-
-fn trace_in_address() -> Traced? {
-  building = try Building.from_name(try router.query("trace"))
-  Traced { building, coldest: reading_in_address(building) }
-}
-
-// An address can name any minute, but only a reading that has been played can be traced.
-fn reading_in_address(building: Building) -> DayMinute? {
-  minute = try clock.parse(try router.query("reading"))
-  if minute <= @now and @whole_day.entries[minute].readings.has(building) { minute } else { none }
 }

@@ -3,14 +3,14 @@ import icons { Icon }
 import ./clock
 import ./log { Log }
 import ./network { Building }
-import ./replay { Traced }
+import ./replay
 import ./trace_chart_view { TraceChart }
-import ./tracing { Sample, Trace }
+import ./tracing { Sample, Trace, Traced }
 import ./words { degrees }
 
-// A spell's reading is shown as it stood in its own minute.
+// A past reading is shown as it stood in its own minute.
 pub view TracePanel(log: Log, traced: Traced, on.close) {
-  if traced.coldest is some(minute) {
+  if traced.past_reading is some(minute) {
     <Latest log={log.until(minute)} building={traced.building} is_past on.close={on.close()}/>
   } else {
     <Latest log={log} building={traced.building} on.close={on.close()}/>

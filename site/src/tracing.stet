@@ -1,11 +1,15 @@
 // A reading, followed back through the pipes to the minute in which its water left the plant.
-import ./clock
+import ./clock { DayMinute }
 import ./log { Boiler, Log, Tenths }
 import ./meters { Meter, Reading }
 import ./network { Building }
 import ./spells
 import ./water { Journey }
 import ./words { degrees }
+
+// What the operator has chosen to trace. That's the building's latest reading, unless it has the
+// minute of a past one, which a spell or an address can name.
+pub data Traced { building: Building, past_reading: DayMinute? = none }
 
 // What a meter made of the traced water. It reads only once a minute, so water that left at a low
 // flow can go by unread at a higher one.
