@@ -9,6 +9,7 @@ import ./help_view { Help }
 import ./keys
 import ./map_view { NetworkMap }
 import ./meters
+import ./panels
 import ./replay
 import ./timeline_view { Timeline }
 import ./trace_view { TracePanel }
@@ -28,18 +29,18 @@ view Page() {
       </hgroup>
       <div class="actions">
         <Controls/>
-        <button id="take-complaint" on.click={replay.take_complaint()}>"Take a complaint"</button>
+        <button id="take-complaint" on.click={panels.take_complaint()}>"Take a complaint"</button>
       </div>
       <p class="clock" role="timer">{clock.text(replay.now)}</p>
     </header>
-    <Timeline log={replay.played} on.scrub={replay.go_to(value)}/>
+    <Timeline log={replay.played} on.scrub={replay.pause_at(value)}/>
     <div class="desk">
       <section aria-label="Arrivals board">
         <Advice board={replay.arrivals}/>
         <BoardTable
           board={replay.arrivals}
-          traced={replay.traced?.building}
-          on.choose={replay.toggle_trace(value)}
+          traced={panels.traced?.building}
+          on.choose={panels.toggle_trace(value)}
         />
         <p class="footnote">
           <b>"Choose any line to trace its reading back to the plant. "</b>
@@ -51,12 +52,12 @@ view Page() {
       <aside>
         <NetworkMap
           board={replay.arrivals}
-          traced={replay.traced?.building}
-          on.choose={replay.toggle_trace(value)}
+          traced={panels.traced?.building}
+          on.choose={panels.toggle_trace(value)}
         />
-        if replay.traced is some(traced) {
-          <TracePanel log={replay.played} traced={traced} on.close={replay.close_trace()}/>
-        } else if replay.complaint is some(taken) {
+        if panels.traced is some(traced) {
+          <TracePanel log={replay.played} traced={traced} on.close={panels.close_trace()}/>
+        } else if panels.complaint is some(taken) {
           <ComplaintPanel log={replay.played} taken={taken}/>
         } else {
           <Diary log={replay.played}/>

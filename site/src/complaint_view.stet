@@ -4,7 +4,7 @@ import ./clock
 import ./complaint { Complaint }
 import ./log { Log }
 import ./network { Building }
-import ./replay
+import ./panels
 import ./spells { Spell }
 import ./tally { Tally }
 import ./words { degrees }
@@ -18,7 +18,7 @@ pub view ComplaintPanel(log: Log, taken: Complaint) {
       <button
         class="ghost icon small"
         aria-label="Close the complaint"
-        on.click={replay.close_complaint()}
+        on.click={panels.close_complaint()}
       >
         <Icon name={icons.x}/>
       </button>
@@ -28,7 +28,7 @@ pub view ComplaintPanel(log: Log, taken: Complaint) {
         "Building"
         <select
           value={taken.building}
-          on.change={replay.amend_complaint(Complaint { ..taken, building: value })}
+          on.change={panels.amend_complaint(Complaint { ..taken, building: value })}
         >
           for building in Building.all { <option value={building.name}>{building.title}</option> }
         </select>
@@ -39,7 +39,7 @@ pub view ComplaintPanel(log: Log, taken: Complaint) {
           autocomplete="off"
           aria-describedby={if @reply is :answered(_) { none } else { "story" }}
           value={taken.since}
-          on.input={replay.amend_complaint(Complaint { ..taken, since: value })}
+          on.input={panels.amend_complaint(Complaint { ..taken, since: value })}
         />
       </label>
     </div>
@@ -53,7 +53,7 @@ pub view ComplaintPanel(log: Log, taken: Complaint) {
               <button
                 id="spell-{reading.minute}"
                 class="plain"
-                on.click={replay.trace_spell(taken.building, reading.minute)}
+                on.click={panels.open_past_trace(taken.building, reading.minute)}
               >
                 <SpellWords spell={spell} now={log.now()}/>
               </button>

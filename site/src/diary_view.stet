@@ -2,8 +2,8 @@
 import ./clock
 import ./complaint
 import ./diary { Note }
+import ./history
 import ./log { Log }
-import ./replay
 
 pub view Diary(log: Log) {
   live notes = diary.notes(log)
@@ -31,7 +31,8 @@ pub view Diary(log: Log) {
 
 fn go_back_to(note: Note) {
   match note.happening {
-    :called(call, _) => replay.open_complaint(note.minute, complaint.from_call(call, note.minute))
-    else => replay.jump(note.minute, note.happening.building())
+    :called(call, _) =>
+      history.revisit_complaint(note.minute, complaint.from_call(call, note.minute))
+    else => history.revisit(note.minute, note.happening.building())
   }
 }

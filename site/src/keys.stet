@@ -1,6 +1,7 @@
 // The keyboard's shortcuts.
 import widgets/shortcuts { Command }
 import ./help_view { open_help }
+import ./panels
 import ./replay
 
 pub type Action = toggle | step(minutes: Int) | move_trace(lines: Int) | close | help
@@ -24,12 +25,8 @@ pub fn press(event: KeyEvent) {
   match chosen {
     :toggle => if not event.repeat { replay.toggle() }
     :step(minutes) => replay.step(minutes)
-    :move_trace(lines) => replay.move_trace(lines)
-    :close => if not event.repeat { close_panel() }
+    :move_trace(lines) => panels.move_trace(lines)
+    :close => if not event.repeat { panels.close_frontmost() }
     :help => open_help()
   }
-}
-
-fn close_panel() {
-  if replay.traced is none { replay.close_complaint() } else { replay.close_trace() }
 }

@@ -1,9 +1,9 @@
 // The panel that follows one reading back to its departure.
 import icons { Icon }
 import ./clock
+import ./history
 import ./log { Log }
 import ./network { Building }
-import ./replay
 import ./trace_chart_view { TraceChart }
 import ./tracing { Sample, Trace, Traced }
 import ./words { degrees }
@@ -42,7 +42,7 @@ view Latest(log: Log, building: Building, is_past: Bool = false, on.close) {
           {if is_past { shown.past_status() } else { shown.conclusion(log.now()) }}
         </strong>
       </p>
-      <TraceChart log={log} shown={shown} on.pick={replay.jump(value, building)}/>
+      <TraceChart log={log} shown={shown} on.pick={history.revisit(value, building)}/>
       <CallingPoints shown={shown}/>
     } else {
       <p id="story" class="story">
@@ -75,7 +75,7 @@ view CallingPoint(minute: Int, building: Building?, sample: Sample) {
   is_yesterday = minute < clock.midnight
 
   <li>
-    <button class="plain" disabled={is_yesterday} on.click={replay.jump(minute, building)}>
+    <button class="plain" disabled={is_yesterday} on.click={history.revisit(minute, building)}>
       <b>"{clock.text(minute)} "</b>
       <span>
         "{building?.title else "Left the plant"} "
