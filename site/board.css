@@ -1,4 +1,6 @@
-/* The board is extra/data_table, restyled as a printed timetable. */
+/* The board is extra/data_table, restyled as a printed timetable. A column's cells and its heading
+   have its name as their class. The rules that size them each name one class and one tag, so the
+   later one always wins. */
 .board { border: 0; border-radius: 0; box-shadow: none; background: none }
 .board table { width: 100%; table-layout: fixed; font-size: 0.94rem }
 .board :is(th, td) {
@@ -20,32 +22,34 @@
 }
 
 /* The widths are fixed so that nothing shifts as the figures change. The pipe takes what's left. */
-.board th:nth-child(1) { width: 8.5rem }
-.board th:nth-child(3) { width: 9.75rem }
-.board th:nth-child(4) { width: 4.75rem }
-.board th:nth-child(5) { width: 4.75rem }
-.board th:nth-child(6) { width: 11.25rem }
-.board th:nth-child(7) { width: 8.5rem }
-.board :is(th, td):is(:nth-child(3), :nth-child(6)) { padding-left: 1.25rem }
+th.name { width: 8.5rem }
+th.left { width: 9.75rem }
+th.expected { width: 4.75rem }
+th.measured { width: 4.75rem }
+th.trip { width: 11.25rem }
+th.verdict { width: 8.5rem }
+:is(th, td):is(.left, .trip) { padding-left: 1.25rem }
+th:is(.expected, .measured) { text-align: end }
 
-.board .name { font-weight: 700 }
-.board .name:has([aria-expanded="true"]) { box-shadow: inset 3px 0 var(--foreground) }
+td.name { font-weight: 700 }
+td.name:has([aria-expanded="true"]) { box-shadow: inset 3px 0 var(--foreground) }
 .board tr:has([aria-expanded="true"]) { --row-background: var(--accent) }
-.board .verdict { color: var(--muted-foreground) }
-.board .verdict svg { margin-right: 0.4em; vertical-align: -0.15em }
+td.verdict { color: var(--muted-foreground) }
+td.verdict svg { margin-right: 0.4em; vertical-align: -0.15em }
 .board .silent .verdict { color: var(--foreground); font-style: italic }
 .board .arrived { padding: 0 0.3em; border: 1.5px solid; color: var(--cold) }
 
 /* Only a building that needs the van gets a whole line of color. */
 .board .van .verdict { font-weight: 700 }
 @media screen {
-  .board { --van: var(--cold) }
+  /* The fill has its own name, since in the cells every ink turns to the page's color, blue too. */
+  .board .van { --van-fill: var(--cold) }
   .board .van td {
     --cold: var(--background);
     --foreground: var(--background);
     --muted-foreground: var(--background);
     --faint: color-mix(in srgb, var(--background) 45%, transparent);
-    background: var(--van);
+    background: var(--van-fill);
     color: var(--background);
   }
 
@@ -55,7 +59,6 @@
 
 /* A printer may leave backgrounds out, so on paper that line is in full ink, inside a blue frame. */
 @media print {
-  .board { --van: none }
   .board tr { break-inside: avoid }
   .board .van {
     --muted-foreground: var(--foreground);
@@ -70,7 +73,7 @@
 .track .hour { width: 1px; height: 10px; background: var(--muted-foreground) }
 .track .slug { height: 12px; background: var(--cold) }
 
-.board th:has(.hour-labels) { overflow: visible }
+th.pipe { overflow: visible }
 .hour-labels {
   position: relative;
   color: var(--muted-foreground);
@@ -80,23 +83,23 @@
 .hour-labels span { position: absolute; translate: -50% 0 }
 
 @media (max-width: 89rem) {
-  .board th:nth-child(3) { width: 5.5rem }
-  .board .left small { display: none }
+  th.left { width: 5.5rem }
+  td.left small { display: none }
 }
 
 /* A narrow board is set tighter, to leave room for its pipes or for a trace. */
 @media (50rem <= width <= 78.5rem) {
   .board table { font-size: 0.875rem }
   .hour-labels { font-size: 0.6rem }
-  .board tr :is(th, td):nth-child(2) { padding-right: 0.9rem }
-  .board tr :is(th, td):nth-child(n + 3) { padding-inline: 0 0.5rem }
-  .board tr :is(th, td):nth-child(6) { padding-left: 0.5rem }
-  .board th:nth-child(1) { width: 7.75rem }
-  .board th:nth-child(3) { width: 4rem }
-  .board th:nth-child(4) { width: 4.5rem }
-  .board th:nth-child(5) { width: 4.5rem }
-  .board th:nth-child(6) { width: 10rem }
-  .board th:nth-child(7) { width: 7.75rem }
+  :is(th, td).pipe { padding-right: 0.9rem }
+  :is(th, td):is(.left, .expected, .measured, .verdict) { padding-left: 0 }
+  :is(th, td).trip { padding-left: 0.5rem }
+  th.name { width: 7.75rem }
+  th.left { width: 4rem }
+  th.expected { width: 4.5rem }
+  th.measured { width: 4.5rem }
+  th.trip { width: 10rem }
+  th.verdict { width: 7.75rem }
 }
 
 /* On a phone, a line folds in two, and its pipe runs underneath. */
@@ -109,8 +112,7 @@
     border-bottom: 1px solid var(--border);
   }
   .board thead tr { border-bottom: 2px solid var(--foreground) }
-  .board tr.van { background: var(--van) }
-  .board tr :is(th, td):nth-child(n) {
+  .board :is(th, td) {
     display: block;
     width: auto;
     height: auto;
@@ -118,14 +120,19 @@
     border: 0;
     overflow: visible;
     background: none;
-    box-shadow: none;
   }
-  .board tr th:is(:nth-child(2), :nth-child(n + 6)) { display: none }
+  th:is(.pipe, .trip, .verdict) { display: none }
   /* The name's cell reaches to the line's edge, which is where a traced line's bar goes. */
-  .board tr td.name:first-child { margin-left: -0.625rem; padding-left: 0.625rem }
+  td.name { margin-left: -0.625rem; padding-left: 0.625rem }
   /* The focus scrolls as far as the name, and this brings in the rest of its line. */
   .board .row-link { scroll-margin-block: 0.5rem 3rem }
-  .board .trip { grid-area: 2 / 1 / 3 / 3; font-size: 0.82rem }
-  .board .verdict { grid-area: 2 / 3 / 3 / 5; text-align: end; font-size: 0.82rem }
-  .board .pipe { grid-area: 3 / 1 / 4 / 5; margin: 0.5rem 6px 0.4rem 0 }
+  td.trip { grid-area: 2 / 1 / 3 / 3; font-size: 0.82rem }
+  td.verdict { grid-area: 2 / 3 / 3 / 5; text-align: end; font-size: 0.82rem }
+  td.pipe { grid-area: 3 / 1 / 4 / 5; margin: 0.5rem 6px 0.4rem 0 }
+
+  /* The cells no longer fill the line, so the van's blue goes on the line itself. */
+  @media screen {
+    .board .van { background: var(--cold) }
+    .board .van td { background: none }
+  }
 }

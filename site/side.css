@@ -115,7 +115,7 @@ aside text {
 /* A trace or a complaint is compared with the board, so it goes beside it in place of the pipes. */
 @media (62.5rem <= width <= 78.5rem) {
   .desk:has(.panel) { grid-template-columns: minmax(38.5rem, 2fr) 1fr; column-gap: 1.25rem }
-  .desk:has(.panel) .board :is(th, td):nth-child(2) { display: none }
+  .desk:has(.panel) :is(th, td).pipe { display: none }
   .desk .advice { min-height: 5.5rem }
 }
 

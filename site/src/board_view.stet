@@ -28,12 +28,12 @@ pub view BoardTable(board: Board, traced: Building?, on.choose: Building) {
   live table = data_table.table(@rows, row => row.building.name, @columns)
 
   <data_table.Table table={@table} label="Arrivals" class="board" cards={false}>
-    view header(index, heading) {
-      if heading.field == "pipe" {
-        <th scope="col">{heading.label} <HourLabels board={board}/></th>
-      } else {
-        <data_table.Header table={@table} index={index} column={heading}/>
-      }
+    // data_table's own heading can't be given its column's class, which the styles go by.
+    view header(_, heading) {
+      <th scope="col" class={heading.cell_class}>
+        {heading.label}
+        if heading.field == "pipe" { <HourLabels board={board}/> }
+      </th>
     }
 
     view row(index, row) {
