@@ -39,7 +39,7 @@ td.verdict svg { margin-right: 0.4em; vertical-align: -0.15em }
 .board .silent .verdict { color: var(--foreground); font-style: italic }
 .board .arrived { padding: 0 0.3em; border: 1.5px solid; color: var(--cold) }
 
-/* Only a building that needs the van gets a whole line of color. */
+/* Only a building that needs the van gets a whole line of color. On paper it gets a frame. */
 .board .van .verdict { font-weight: 700 }
 @media screen {
   /* The fill has its own name, since in the cells every ink turns to the page's color, blue too. */
@@ -57,16 +57,6 @@ td.verdict svg { margin-right: 0.4em; vertical-align: -0.15em }
   .board .van .row-link::after { outline-color: var(--background); outline-offset: -4px }
 }
 
-/* A printer may leave backgrounds out, so on paper that line is in full ink, inside a blue frame. */
-@media print {
-  .board tr { break-inside: avoid }
-  .board .van {
-    --muted-foreground: var(--foreground);
-    outline: 3px solid var(--cold);
-    outline-offset: -3px;
-  }
-}
-
 .track { position: relative; pointer-events: none; height: 2px; background: var(--faint) }
 .track > *, .track::after { position: absolute; top: 50%; translate: 0 -50% }
 .track::after { content: ""; left: 100%; width: 6px; height: 6px; background: var(--foreground) }
@@ -81,58 +71,3 @@ th.pipe { overflow: visible }
   font-weight: 400;
 }
 .hour-labels span { position: absolute; translate: -50% 0 }
-
-@media (max-width: 89rem) {
-  th.left { width: 5.5rem }
-  td.left small { display: none }
-}
-
-/* A narrow board is set tighter, to leave room for its pipes or for a trace. */
-@media (50rem <= width <= 78.5rem) {
-  .board table { font-size: 0.875rem }
-  .hour-labels { font-size: 0.6rem }
-  :is(th, td).pipe { padding-right: 0.9rem }
-  :is(th, td):is(.left, .expected, .measured, .verdict) { padding-left: 0 }
-  :is(th, td).trip { padding-left: 0.5rem }
-  th.name { width: 7.75rem }
-  th.left { width: 4rem }
-  th.expected { width: 4.5rem }
-  th.measured { width: 4.5rem }
-  th.trip { width: 10rem }
-  th.verdict { width: 7.75rem }
-}
-
-/* On a phone, a line folds in two, and its pipe runs underneath. */
-@media (width < 50rem) {
-  .board :is(table, thead, tbody) { display: block }
-  .board tr {
-    display: grid;
-    grid-template-columns: 1fr 3.75rem 4.5rem 4rem;
-    padding: 0.35rem 0.4rem 0.35rem 0.625rem;
-    border-bottom: 1px solid var(--border);
-  }
-  .board thead tr { border-bottom: 2px solid var(--foreground) }
-  .board :is(th, td) {
-    display: block;
-    width: auto;
-    height: auto;
-    padding: 0;
-    border: 0;
-    overflow: visible;
-    background: none;
-  }
-  th:is(.pipe, .trip, .verdict) { display: none }
-  /* The name's cell reaches to the line's edge, which is where a traced line's bar goes. */
-  td.name { margin-left: -0.625rem; padding-left: 0.625rem }
-  /* The focus scrolls as far as the name, and this brings in the rest of its line. */
-  .board .row-link { scroll-margin-block: 0.5rem 3rem }
-  td.trip { grid-area: 2 / 1 / 3 / 3; font-size: 0.82rem }
-  td.verdict { grid-area: 2 / 3 / 3 / 5; text-align: end; font-size: 0.82rem }
-  td.pipe { grid-area: 3 / 1 / 4 / 5; margin: 0.5rem 6px 0.4rem 0 }
-
-  /* The cells no longer fill the line, so the van's blue goes on the line itself. */
-  @media screen {
-    .board .van { background: var(--cold) }
-    .board .van td { background: none }
-  }
-}

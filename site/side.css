@@ -75,7 +75,7 @@ aside text {
 .stops li:is(:first-child, :last-child) button::after { background: var(--foreground) }
 
 /* There's room for a few spells, so that the fields hold still while a time is half typed. */
-.complaint { min-height: min(28rem, 62dvh) }
+.complaint { min-height: min(28rem, var(--panel-height)) }
 .complaint .fields { display: grid; grid-template-columns: 1fr 6.5rem; gap: 0.75rem; margin-top: 0.6rem }
 .complaint :is(select, input) { width: 100%; min-width: 0 }
 .complaint .footnote { padding-inline: 0.25rem }
@@ -103,43 +103,3 @@ aside text {
 }
 .diary .call span { font-weight: 700 }
 .diary small { display: block; font-weight: 400 }
-
-/* With no room beside the board, the panels go below it. */
-@media (max-width: 78.5rem) {
-  aside {
-    grid-template-columns: repeat(auto-fit, minmax(min(100%, 20rem), 1fr));
-    column-gap: 2.25rem;
-  }
-}
-
-/* A trace or a complaint is compared with the board, so it goes beside it in place of the pipes. */
-@media (62.5rem <= width <= 78.5rem) {
-  .desk:has(.panel) { grid-template-columns: minmax(38.5rem, 2fr) 1fr; column-gap: 1.25rem }
-  .desk:has(.panel) :is(th, td).pipe { display: none }
-  .desk .advice { min-height: 5.5rem }
-}
-
-/* On a phone, it rises over the foot of the window, and the page gets room to scroll clear of it. */
-@media screen and (width < 50rem) {
-  :root { --panel-height: 62dvh }
-  html:has(.panel) { scroll-padding-bottom: var(--panel-height) }
-  main:has(.panel) { padding-bottom: var(--panel-height) }
-  .panel {
-    position: fixed;
-    z-index: 10;
-    inset: auto 0 0 auto;
-    width: min(100%, 28rem);
-    max-height: var(--panel-height);
-    overflow-y: auto;
-    padding: 0.25rem 1rem 1rem;
-    border: 1px solid var(--faint);
-    background: var(--background);
-    box-shadow: 0 0 2rem #0004;
-  }
-}
-
-/* On paper it stays in its place after the board, and on one sheet if it fits. */
-@media print {
-  .panel, .map { break-inside: avoid }
-  .complaint { min-height: 0 }
-}

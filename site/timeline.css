@@ -66,17 +66,5 @@ input:focus-visible ~ .playhead::after { outline: 2px solid var(--ring); outline
   white-space: nowrap;
 }
 
-.curve {
-  fill: none;
-  stroke: var(--foreground);
-  stroke-width: 1.5;
-  stroke-linejoin: round;
-  vector-effect: non-scaling-stroke;
-}
 .flow-area { fill: var(--foreground); opacity: 0.07 }
 .trip-band { fill: var(--cold); opacity: 0.25 }
-
-@media (max-width: 40rem) {
-  .timeline { grid-template-columns: 1fr }
-  .timeline dl { grid-template-columns: 1fr 1fr; padding: 0 }
-}
