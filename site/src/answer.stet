@@ -16,14 +16,14 @@ data Visit { trip: Trip, comes: Int, arrival: Arrival, coldest: Tenths }
 
 pub type Answer {
   pub readonly spells: List<Spell>,
-  calls: List<VanCall>,
+  van_calls: List<VanCall>,
   is_held: Bool,
   visits: List<Visit>,
   last_shortfall: Shortfall?,
 }
 
 // The van was wanted from its start up to its end, and in neither of the minutes round that.
-spec fn is_whole_call(log: Log, building: Building, call: VanCall) -> Bool {
+spec fn is_whole_van_call(log: Log, building: Building, call: VanCall) -> Bool {
   end = call.end else log.end()
   call.start < end
     and (call.end is none or end <= log.now())
@@ -33,9 +33,14 @@ spec fn is_whole_call(log: Log, building: Building, call: VanCall) -> Bool {
 }
 
 // These are the calls that stood in any minute from `since` on, with their real times.
-spec fn are_all_calls(log: Log, building: Building, since: DayMinute, calls: [VanCall]) -> Bool {
+spec fn are_all_van_calls(
+  log: Log,
+  building: Building,
+  since: DayMinute,
+  calls: [VanCall],
+) -> Bool {
   (every call in calls {
-    is_whole_call(log, building, call) and (call.end else log.end()) > since
+    is_whole_van_call(log, building, call) and (call.end else log.end()) > since
   })
     and every minute in since..=log.now() {
       not is_called_for(log, building, minute)
@@ -62,7 +67,7 @@ spec fn are_all_visits(log: Log, distance: Distance, since: DayMinute, visits: [
 pub fn Answer.new(log: Log, building: Building, since: DayMinute) -> Answer {
   require since <= log.now()
   claim spells.are_all_spells(log, building, since, result.spells)
-  claim are_all_calls(log, building, since, result.calls)
+  claim are_all_van_calls(log, building, since, result.van_calls)
   claim are_all_visits(log, building.distance, since, result.visits)
   claim result.is_held
     == (is_called_for(log, building, log.now())
@@ -71,7 +76,7 @@ pub fn Answer.new(log: Log, building: Building, since: DayMinute) -> Answer {
   found = spells.find(log, building, since)
   meter = meters.meter(log, building, log.now())
   Answer {
-    calls: van_calls(log, building, since, found),
+    van_calls: van_calls(log, building, since, found),
     spells: found,
     is_held: meter is :reporting(_, :call_held),
     visits: visits(log, building.distance, since),
@@ -81,12 +86,12 @@ pub fn Answer.new(log: Log, building: Building, since: DayMinute) -> Answer {
 
 fn van_calls(log: Log, building: Building, since: DayMinute, found: [Spell]) -> List<VanCall> {
   proved require since <= log.now() and spells.are_all_spells(log, building, since, found)
-  claim are_all_calls(log, building, since, result)
+  claim are_all_van_calls(log, building, since, result)
 
   var calls = List<VanCall>()
   for done, spell in found {
     invariant every call in calls {
-      is_whole_call(log, building, call) and (call.end else log.end()) > since
+      is_whole_van_call(log, building, call) and (call.end else log.end()) > since
     }
 
     invariant every earlier in found[..done] {
@@ -123,14 +128,14 @@ fn van_call(log: Log, building: Building, spell: Spell) -> VanCall? {
     call.start <= spell.start
       and (call.end is none) == (spell.end > log.now())
       and (call.end else log.end()) == spell.end
-      and if not is_called_for(log, building, spell.end) { is_whole_call(log, building, call) }
+      and if not is_called_for(log, building, spell.end) { is_whole_van_call(log, building, call) }
   }
 
   if spell.status != :van_called_for { return none }
   prove every minute in spell.start..spell.end { is_called_for(log, building, minute) }
 
   end = if spell.end <= log.now() { spell.end } else { none }
-  VanCall { start: meters.call_began(log, building, spell.start), end }
+  VanCall { start: meters.van_call_began(log, building, spell.start), end }
 }
 
 // It's none unless the trip's water is due, or was there in some minute from `since` on. A short
@@ -159,14 +164,14 @@ pub fn Answer.sentences(self) -> List<Text> {
     == every spell in @spells { spell.status == :as_expected }
 
   var said = List<Text>()
-  for call in @calls {
+  for call in @van_calls {
     if call.end is none {
       said.push("A job for the van, called for since {clock.text(call.start)}.")
     }
   }
 
   if @is_held { said.push("The trip may be hiding the fault.") }
-  for call in @calls {
+  for call in @van_calls {
     end = call.end else continue
     said.push("The van was called for {clock.text(call.start)}–{clock.text(end)}.")
   }

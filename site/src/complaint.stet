@@ -1,7 +1,7 @@
 // A complaint as the operator has taken it down, and what can be said to it.
 import ./answer { Answer }
 import ./clock { DayMinute }
-import ./log { Call, Log }
+import ./log { PhoneCall, Log }
 import ./network { Building }
 
 // `since` is kept as it was typed, so it may not be a time.
@@ -14,7 +14,7 @@ pub fn Complaint.new(building: Building, since: DayMinute) -> Complaint {
 }
 
 // The complaint of a caller who rang in this minute.
-pub fn from_call(call: Call, minute: DayMinute) -> Complaint {
+pub fn from_phone_call(call: PhoneCall, minute: DayMinute) -> Complaint {
   Complaint(call.from, call.cold_since else usual_since(minute))
 }
 

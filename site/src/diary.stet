@@ -1,7 +1,7 @@
 // What has happened so far, as the control room would have written it down at the time.
 import ./clock { DayMinute }
 import ./complaint
-import ./log { Call, Log }
+import ./log { PhoneCall, Log }
 import ./meters { Meter }
 import ./network { Building }
 import ./trips { Trip }
@@ -14,7 +14,7 @@ pub type Happening =
   | fell_silent(Building)
   | already_silent(Building)
   | reported_again(Building)
-  | called(call: Call, answer: Text)
+  | phoned(call: PhoneCall, answer: Text)
 
 pub data Note { minute: Int, happening: Happening }
 
@@ -60,7 +60,8 @@ spec fn is_true(log: Log, note: Note) -> Bool {
       | :fell_silent(at)
       | :already_silent(at)
       | :reported_again(at) => news(log, at, note.minute) == note.happening
-    :called(call, _) => 0 <= note.minute <= log.now() and log.entries[note.minute].call == call
+    :phoned(call, _) =>
+      0 <= note.minute <= log.now() and log.entries[note.minute].phone_call == call
   }
 }
 
@@ -84,10 +85,10 @@ spec fn has_all_trip_ends(log: Log, found: [Note]) -> Bool {
   }
 }
 
-spec fn has_all_calls(log: Log, found: [Note]) -> Bool {
+spec fn has_all_phone_calls(log: Log, found: [Note]) -> Bool {
   every minute in clock.midnight..=log.now() {
-    log.entries[minute].call is none
-      or any note in found { note.minute == minute and note.happening is :called(_, _) }
+    log.entries[minute].phone_call is none
+      or any note in found { note.minute == minute and note.happening is :phoned(_, _) }
   }
 }
 
@@ -95,13 +96,15 @@ spec fn has_all_calls(log: Log, found: [Note]) -> Bool {
 pub fn notes(log: Log) -> List<Note> {
   claim every note in result { is_true(log, note) }
   claim every building in Building.all { has_all_news(log, building, result) }
-  claim has_all_trips(log, result) and has_all_trip_ends(log, result) and has_all_calls(log, result)
+  claim has_all_trips(log, result)
+    and has_all_trip_ends(log, result)
+    and has_all_phone_calls(log, result)
   claim every i in 1..result.size { result[i - 1].minute >= result[i].minute }
 
-  var found = trip_notes(log) + call_notes(log)
+  var found = trip_notes(log) + phone_call_notes(log)
   for done, building in Building.all {
     invariant every note in found { is_true(log, note) }
-    invariant has_all_trips(log, found) and has_all_calls(log, found)
+    invariant has_all_trips(log, found) and has_all_phone_calls(log, found)
     invariant has_all_trip_ends(log, found)
     invariant every other in Building.all[..done] { has_all_news(log, other, found) }
 
@@ -166,8 +169,8 @@ fn trip_notes(log: Log) -> List<Note> {
   found
 }
 
-fn call_notes(log: Log) -> List<Note> {
-  claim has_all_calls(log, result)
+fn phone_call_notes(log: Log) -> List<Note> {
+  claim has_all_phone_calls(log, result)
   claim every note in result { is_true(log, note) }
 
   var found = List<Note>()
@@ -177,14 +180,14 @@ fn call_notes(log: Log) -> List<Note> {
   var then = copy log
   for minute in reverse clock.midnight..log.end() {
     invariant every later in minute..=log.now() {
-      log.entries[later].call is none
-        or any note in found { note.minute == later and note.happening is :called(_, _) }
+      log.entries[later].phone_call is none
+        or any note in found { note.minute == later and note.happening is :phoned(_, _) }
     }
 
-    call = log.entries[minute].call else continue
+    call = log.entries[minute].phone_call else continue
     then.rewind(minute)
-    reply = complaint.from_call(call, minute).reply(then)
-    found.push(Note { minute, happening: :called(call, reply.text()) })
+    reply = complaint.from_phone_call(call, minute).reply(then)
+    found.push(Note { minute, happening: :phoned(call, reply.text()) })
   }
 
   found
@@ -245,7 +248,7 @@ pub fn Happening.building(self) -> Building? {
       | :fell_silent(at)
       | :already_silent(at)
       | :reported_again(at) => at
-    :called(call, _) => call.from
+    :phoned(call, _) => call.from
   }
 }
 
@@ -258,6 +261,6 @@ pub fn Happening.sentence(self) -> Text {
     :fell_silent(building) => "The meter at {building.title} fell silent."
     :already_silent(building) => "The meter at {building.title} was already silent."
     :reported_again(building) => "The meter at {building.title} came back."
-    :called(call, _) => "{call.from.title} called: “{call.words}”"
+    :phoned(call, _) => "{call.from.title} called: “{call.words}”"
   }
 }

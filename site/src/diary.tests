@@ -30,24 +30,24 @@ test "a building isn't said to have warmed up when a trip brings its water down 
 
 test "a caller who has a trip's water is told so, even if their meter reads high" {
   var last = library_reads(540)
-  call = Call { from: :library, words: "It’s lukewarm.", cold_since: clock.at(0, 18) }
-  last[0].call = call
+  call = PhoneCall { from: :library, words: "It’s lukewarm.", cold_since: clock.at(0, 18) }
+  last[0].phone_call = call
   listed = notes(from_midnight(tripped(5) + steady(13) + last)).map(note => note.happening)
   reply = "Water from the 00:00 trip, about 49.6° at its coldest, has been there since 00:18, and "
     + "clears at 00:23 if the flow holds. The meter read high, so it may be out."
-  expect listed.has(:called(call, reply))
+  expect listed.has(:phoned(call, reply))
 }
 
 test "a caller who names no time is answered for an hour, and one may name a time that's to come" {
   var entries = library_reads(700) + List.filled(62, 794).flat_map(library_reads)
   for minute in [60, 61] {
-    entries[minute].call = Call { from: :library, words: "Well?" }
+    entries[minute].phone_call = PhoneCall { from: :library, words: "Well?" }
   }
 
-  entries[62].call = Call { from: :library, words: "Well?", cold_since: clock.at(1, 3) }
+  entries[62].phone_call = PhoneCall { from: :library, words: "Well?", cold_since: clock.at(1, 3) }
   replies = notes(from_midnight(entries + library_reads(794)))
     .reversed()
-    .filter_map(note => if note.happening is :called(_, reply) { reply } else { none })
+    .filter_map(note => if note.happening is :phoned(_, reply) { reply } else { none })
   expect replies == [
     "The van was called for 00:00–00:01.",
     "The meter showed no lack of heat.",
@@ -108,10 +108,10 @@ test "whatever happens from one minute to the next, the figures bear out the lis
   (before, now) = (any_scene(), any_scene())
   plant = [before, now].flat_map(scene => if scene.is_in_trip { tripped(1) } else { steady(1) })
   var heard = [before, now].flat_map(scene => scene.reading.map(library_reads) else steady(1))
-  heard[1].call = Call { from: :library, words: "Well?", cold_since: clock.at(0, 18) }
+  heard[1].phone_call = PhoneCall { from: :library, words: "Well?", cold_since: clock.at(0, 18) }
   log = from_midnight(plant + steady(16) + heard)
   for note in notes(log).filter(note => note.minute == log.now()) {
-    said = if note.happening is :called(_, reply) { reply } else { note.happening.sentence() }
+    said = if note.happening is :phoned(_, reply) { reply } else { note.happening.sentence() }
     for sentence in said.replace(". ", ".\n").lines() { expect bears_out(sentence, before, now) }
   }
 }
@@ -126,8 +126,8 @@ test "a silent meter's last reading is recalled just when it's today's, and was 
   entries += library_reads(300) + library_reads((if is_in_trip { 496 } else { 794 }) - short_by)
   entries += steady(silent_for) + library_reads(794)
   called_at = heard_at + silent_for
-  call = Call { from: :library, words: "Well?", cold_since: clock.within_day(called_at) }
-  entries[called_at].call = call
+  call = PhoneCall { from: :library, words: "Well?", cold_since: clock.within_day(called_at) }
+  entries[called_at].phone_call = call
   log = Log(entries)
 
   history = if short_by == 31 and heard_at >= clock.midnight {
@@ -139,5 +139,5 @@ test "a silent meter's last reading is recalled just when it's today's, and was 
   summary = advice.details(Board(log.until(called_at)))
   expect summary.has("There’s been no reading from Library for {silent_for} min.{history}")
   reply = "The meter was silent for all of that time, so a fault can’t be ruled out.{history}"
-  expect notes(log).has(Note { minute: called_at, happening: :called(call, reply) })
+  expect notes(log).has(Note { minute: called_at, happening: :phoned(call, reply) })
 }

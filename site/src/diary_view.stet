@@ -15,12 +15,12 @@ pub view Diary(log: Log) {
     }
     <ol>
       for i, note in @notes key @notes.size - i {
-        <li class.call={note.happening is :called(_, _)}>
+        <li class.call={note.happening is :phoned(_, _)}>
           <button class="plain" on.click={go_back_to(note)}>
             <b>"{clock.text(note.minute)} "</b>
             <span>
               {note.happening.sentence()}
-              if note.happening is :called(_, answer) { <small>" {answer}"</small> }
+              if note.happening is :phoned(_, answer) { <small>" {answer}"</small> }
             </span>
           </button>
         </li>
@@ -31,8 +31,8 @@ pub view Diary(log: Log) {
 
 fn go_back_to(note: Note) {
   match note.happening {
-    :called(call, _) =>
-      history.revisit_complaint(note.minute, complaint.from_call(call, note.minute))
+    :phoned(call, _) =>
+      history.revisit_complaint(note.minute, complaint.from_phone_call(call, note.minute))
     else => history.revisit(note.minute, note.happening.building())
   }
 }

@@ -14,8 +14,8 @@ pub type Tenths = Int
 
 pub type Boiler = steady | tripped | recovering
 
-// `cold_since` is none unless the caller names a time.
-pub data Call { from: Building, words: Text, cold_since: DayMinute? = none }
+// A tenant ringing the control room. `cold_since` is none unless they name a time.
+pub data PhoneCall { from: Building, words: Text, cold_since: DayMinute? = none }
 
 pub data Entry {
   flow: Flow,
@@ -24,7 +24,7 @@ pub data Entry {
   boiler: Boiler = :steady,
   // A meter that sent nothing in this minute is left out.
   readings: Map<Building, Tenths> = Map(),
-  call: Call? = none,
+  phone_call: PhoneCall? = none,
 }
 
 // `pumped` is a running total: the liters that had left the plant when each minute began.

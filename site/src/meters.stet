@@ -142,7 +142,7 @@ fn grounds_for_van(log: Log, building: Building, until: Int) -> DayMinute? {
 }
 
 // The first minute of the call for the van that stood in this minute.
-pub fn call_began(log: Log, building: Building, stood: DayMinute) -> DayMinute {
+pub fn van_call_began(log: Log, building: Building, stood: DayMinute) -> DayMinute {
   require stood <= log.now()
   proved require is_called_for(log, building, stood)
   claim result <= stood and not is_called_for(log, building, result - 1)

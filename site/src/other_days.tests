@@ -1,7 +1,7 @@
 // The whole page, on days that are made by changing the invented one.
 import test_tabs { BrowserTab, css, open_tab }
 import ./clock { at }
-import ./log { Call, Entry }
+import ./log { PhoneCall, Entry }
 import ./network { Building }
 import ./reading_back { complain, complaint, open_at, scrub_to, tally }
 import ./replay { Day }
@@ -23,7 +23,7 @@ fn stuck_library() -> List<Entry> {
 
 fn stuck_library_calls() -> Days {
   var entries = stuck_library()
-  entries[at(20, 45)].call = Call { from: :library, words: "It’s cold." }
+  entries[at(20, 45)].phone_call = PhoneCall { from: :library, words: "It’s cold." }
   Days { waiting: [entries] }
 }
 
@@ -170,7 +170,7 @@ fn endless_trip() -> Days {
   var entries = invented_day()
   for edit entry in entries {
     entry.boiler = :tripped
-    entry.call = Call { from: :library, words: "Well?" }
+    entry.phone_call = PhoneCall { from: :library, words: "Well?" }
   }
 
   for building in Building.all { entries[clock.midnight].readings[building] = 300 }

@@ -43,7 +43,7 @@ view Latest(log: Log, building: Building, is_past: Bool = false, on.close) {
         </strong>
       </p>
       <TraceChart log={log} shown={shown} on.pick={history.revisit(value, building)}/>
-      <CallingPoints shown={shown}/>
+      <Stops shown={shown}/>
     } else {
       <p id="story" class="story">
         "This meter has sent nothing today, so there’s no reading to trace."
@@ -52,17 +52,13 @@ view Latest(log: Log, building: Building, is_past: Bool = false, on.close) {
   </section>
 }
 
-view CallingPoints(shown: Trace) {
+view Stops(shown: Trace) {
   <ol class="stops" aria-label="Where this water has been">
-    <CallingPoint
-      minute={shown.journey.left}
-      building={none}
-      sample={:measured(shown.journey.left_at)}
-    />
+    <StopRow minute={shown.journey.left} building={none} sample={:measured(shown.journey.left_at)}/>
     for stop in shown.stops {
-      <CallingPoint minute={stop.minute} building={stop.building} sample={stop.sample}/>
+      <StopRow minute={stop.minute} building={stop.building} sample={stop.sample}/>
     }
-    <CallingPoint
+    <StopRow
       minute={shown.reading.minute}
       building={shown.building}
       sample={:measured(shown.reading.temperature)}
@@ -71,7 +67,7 @@ view CallingPoints(shown: Trace) {
 }
 
 // With no building, it's the plant. The replay can't go back to the evening before.
-view CallingPoint(minute: Int, building: Building?, sample: Sample) {
+view StopRow(minute: Int, building: Building?, sample: Sample) {
   is_yesterday = minute < clock.midnight
 
   <li>

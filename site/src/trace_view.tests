@@ -16,7 +16,7 @@ test "the complaint at seven is traced to what left the plant at five" {
   expect time(tab) == "05:00" and tab.is_visible("Boiler tripped") and tab.count(css(".trace")) == 0
 }
 
-test "a calling point has the reading that the board showed then, if it's of the same water" {
+test "a stop has the reading that the board showed then, if it's of the same water" {
   (shown, building, left) =
     each(("05:59", Building.market_hall, "05:00"), ("06:25", Building.infirmary, "05:01"))
   tab = open_tab("/?at={shown}")
@@ -111,7 +111,7 @@ test "the story says how the boiler stood when the water left" {
   expect tab.has_text(css(".story"), "This water left the plant at 05:39, at 86.3°.")
 }
 
-test "a calling point has no reading if the water went by between two of them" {
+test "a stop has no reading if the water went by between two of them" {
   // Beacon Flats read the water of 04:43 at 06:46, and the trip's water of 04:46 a minute later.
   stops = open_tab("/?at=07:07&trace=observatory").texts(css(".stops li"))
   expect stops[0] == "04:44 Left the plant 85.9°"

@@ -1,7 +1,7 @@
 // The invented day. This is the only module that knows what's really wrong in a building, or what's
 // going to happen. It gives out nothing but a log, from which the board has to work things out.
 import ./clock { DayMinute, at }
-import ./log { Boiler, Call, Entry, Log, Tenths }
+import ./log { Boiler, PhoneCall, Entry, Log, Tenths }
 import ./network { Building }
 import ./replay { Day }
 import ./water
@@ -45,15 +45,19 @@ const silences = [
   Silence { building: :observatory, from: at(21, 15), until: at(24, 0) },
 ]
 
-const calls = [
-  (at(7, 0), Call { from: :heron_court, words: "The radiators have gone lukewarm." }),
-  (at(7, 25), Call { from: :hill_school, words: "The classrooms won’t warm up." }),
+const phone_calls = [
+  (at(7, 0), PhoneCall { from: :heron_court, words: "The radiators have gone lukewarm." }),
+  (at(7, 25), PhoneCall { from: :hill_school, words: "The classrooms won’t warm up." }),
   (
     at(7, 50),
-    Call { from: :almshouses, words: "It was chilly at six. Is all well?", cold_since: at(6, 0) },
+    PhoneCall {
+      from: :almshouses,
+      words: "It was chilly at six. Is all well?",
+      cold_since: at(6, 0),
+    },
   ),
-  (at(15, 10), Call { from: :ferry_hotel, words: "Guests are asking for blankets." }),
-  (at(22, 15), Call { from: :beacon_flats, words: "The bath is running tepid." }),
+  (at(15, 10), PhoneCall { from: :ferry_hotel, words: "Guests are asking for blankets." }),
+  (at(22, 15), PhoneCall { from: :beacon_flats, words: "The bath is running tepid." }),
 ]
 
 pub data WinterDay {}
@@ -73,7 +77,7 @@ fn whole_log() -> Log {
     }
   }
 
-  for (minute, call) in calls { entries[minute].call = call }
+  for (minute, call) in phone_calls { entries[minute].phone_call = call }
   Log(entries)
 }
 

@@ -10,7 +10,7 @@ expect [0, 10, 15, 20, 99].map(minute => along([(10, 100), (20, 50)], minute))
 
 test "the caller at seven has the water that left at five, in the middle of the trip" {
   day = whole_log()
-  expect day.entries[at(7, 0)].call?.from == Building.heron_court
+  expect day.entries[at(7, 0)].phone_call?.from == Building.heron_court
   expect water.departure(day, Building.heron_court.distance, at(7, 0)) == at(5, 0)
   expect day.entries[at(5, 0)].boiler == :tripped
 }
@@ -39,7 +39,7 @@ fn with_another_future(day: Log, now: DayMinute) -> List<Entry> {
     entry.supply -= 150
     entry.outdoors += 100
     entry.boiler = if entry.boiler == :steady { :tripped } else { :steady }
-    entry.call = Call { from: :library, words: "This hasn’t happened yet." }
+    entry.phone_call = PhoneCall { from: :library, words: "This hasn’t happened yet." }
     for building in Building.all {
       if entry.readings.swap_remove(building) is none { entry.readings[building] = 300 }
     }

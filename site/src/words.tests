@@ -2,7 +2,7 @@
 // them all, so these replay one that does.
 import test_tabs { BrowserTab, css, open_tab }
 import ./clock
-import ./log { Call }
+import ./log { PhoneCall }
 import ./reading_back { complain, scrub_to }
 import ./replay { Day }
 import ./samples { Days, day_starting, library_reads, steady, tripped }
@@ -17,7 +17,7 @@ fn every_state() -> Days {
   var states =
     steady(1) + [794, 830, 700, 496].flat_map(library_reads) + steady(1) + library_reads(496)
   for i in 0..states.size {
-    states[i].call = Call { from: :library, words: "Well?", cold_since: clock.at(0, 14 + i) }
+    states[i].phone_call = PhoneCall { from: :library, words: "Well?", cold_since: clock.at(0, 14 + i) }
   }
 
   day_starting(tripped(5) + steady(9) + states)
