@@ -214,7 +214,7 @@ test "the spells and the answer agree with a slow model" (moments: List<Moment>)
     for i, run in spells {
       spell = found.spells[i]
       expect (spell.start, spell.end) == (run[0], run[0] + run.size)
-      expect spell.status.label == status_at(entries, run[0])
+      expect words.spell_label(spell.status) == status_at(entries, run[0])
       readings = run.filter_map(it => (try entries[it].readings.get(:town_baths), it))
       expect spell.coldest.map(it => (it.temperature, it.minute)) == readings.min()
     }

@@ -88,7 +88,7 @@ view Cell(board: Board, line: Line, field: Str, is_traced: Bool, on.choose) {
     "trip" => if line.arrival is some(arrival) { <TripNotice arrival={arrival}/> }
     else => {
       if line.meter.needs_van() { <Icon name={icons.truck}/> }
-      {words.status(line.meter, board.now)}
+      {words.line_label(line.meter, board.now)}
     }
   }
 }

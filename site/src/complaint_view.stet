@@ -74,7 +74,7 @@ view SpellWords(spell: Spell, now: Int) {
   end = if spell.end > now { "now" } else { clock.text(spell.end) }
 
   <b>"{clock.text(spell.start)}–{end} "</b>
-  <span class.cold={spell.status == :van_called_for}>{spell.status.label}</span>
+  <span class.cold={spell.status == :van_called_for}>{words.spell_label(spell.status)}</span>
   if spell.coldest is some(reading) {
     <span>" {degrees(reading.temperature)}" <small>" at {clock.text(reading.minute)}"</small></span>
   }

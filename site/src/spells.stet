@@ -6,18 +6,17 @@ import ./meters { Meter, Reading }
 import ./network { Building }
 import ./water
 
-pub table Status | label: Str {
-  as_expected    | "As expected"
-  cool_from_trip | "Cool from trip"
-  van_called_for | "Van called for"
-  reads_high     | "Reads high"
-  silent         | "Silent"
-  silent_in_trip | "Silent, in a trip’s water"
-}
+pub type Status =
+  | as_expected
+  | cool_from_trip
+  | van_called_for
+  | reads_high
+  | silent
+  | silent_in_trip
 
 pub fn Status.is_silent(self) -> Bool { self is :silent | :silent_in_trip }
 
-pub table status(meter: Meter, left_in_trip: Bool) -> Status {
+pub table status_of(meter: Meter, left_in_trip: Bool) -> Status {
   :reporting(_, :as_expected)                 | _     => :as_expected
   :reporting(_, :cooled_by_trip)              | _     => :cool_from_trip
   :reporting(_, :cold_by_itself | :call_held) | _     => :van_called_for
@@ -126,7 +125,7 @@ fn one_minute(log: Log, building: Building, minute: DayMinute, meter: Meter) -> 
 
   left_in_trip = water.journey(log, building.distance, minute).left_in_trip()
   coldest = if meter.is_silent() { none } else { meter.latest() }
-  Spell { start: minute, end: minute + 1, status: status(meter, left_in_trip), coldest }
+  Spell { start: minute, end: minute + 1, status: status_of(meter, left_in_trip), coldest }
 }
 
 // A tie goes to the earlier reading.
@@ -140,7 +139,7 @@ pub proof fn spells_agree_with_the_line(log: Log, building: Building, minute: Da
   require minute <= log.now()
 
   spec line = Board(log.until(minute)).line(building)
-  claim status_at(log, building, minute) == status(line.meter, line.arrival is some(:here(_)))
+  claim status_at(log, building, minute) == status_of(line.meter, line.arrival is some(:here(_)))
 
   meters.hindsight_changes_no_call(log, building, minute, minute)
   water.hindsight_changes_no_journey(log, building.distance, minute, minute)

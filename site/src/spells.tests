@@ -8,7 +8,7 @@ import ./words
 fn listed(log: Log, building: Building, since: DayMinute) -> List<Text> {
   find(log, building, since).map(spell => {
     coldest = spell.coldest.map(it => ", {it.temperature} at {clock.text(it.minute)}") else ""
-    "{clock.text(spell.start)}–{clock.text(spell.end)} {spell.status.label}{coldest}"
+    "{clock.text(spell.start)}–{clock.text(spell.end)} {words.spell_label(spell.status)}{coldest}"
   })
 }
 
@@ -50,7 +50,7 @@ test "all day long, each minute is in one spell, which says what the building's 
   found = Building.all.map(building => find(day, building, clock.midnight))
   for minute in clock.midnight..=clock.last_minute {
     for line in Board(day.until(minute)).lines {
-      said = match words.status(line.meter, minute) {
+      said = match words.line_label(line.meter, minute) {
         "Send the van" => "Van called for"
         shown if not shown.starts_with("Silent") => shown
         _ if line.arrival is some(:here(_)) => "Silent, in a trip’s water"
@@ -58,7 +58,7 @@ test "all day long, each minute is in one spell, which says what the building's 
       }
 
       covering = found[Int(line.building)].filter(spell => spell.start <= minute < spell.end)
-      expect covering.map(spell => spell.status.label) == [said]
+      expect covering.map(spell => words.spell_label(spell.status)) == [said]
     }
   }
 }

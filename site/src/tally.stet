@@ -61,7 +61,8 @@ fn Tally.shortage(self) -> Text? {
   }
 }
 
-fn Tally.the_rest(self) -> Text {
+// What's said of the minutes that weren't short of heat.
+fn Tally.good_and_unjudged(self) -> Text {
   claim (result == "Good heat for 100% of the time.") == (@good == @minutes())
 
   if @unjudged == 0 { return "Good heat for {@good_percent()}% of the time." }
@@ -73,8 +74,8 @@ fn Tally.the_rest(self) -> Text {
 }
 
 pub fn Tally.text(self) -> Text {
-  shortage = @shortage() else return @the_rest()
-  "{shortage} {@the_rest()}"
+  shortage = @shortage() else return @good_and_unjudged()
+  "{shortage} {@good_and_unjudged()}"
 }
 
 // How many of the minutes in `from..to` had this status, going by the log a minute at a time.

@@ -11,13 +11,19 @@ import ./words { degrees }
 // A past reading is shown as it stood in its own minute.
 pub view TracePanel(log: Log, traced: Traced, on.close) {
   if traced.past_reading is some(minute) {
-    <Latest log={log.until(minute)} building={traced.building} is_past on.close={on.close()}/>
+    <TracedReading
+      log={log.until(minute)}
+      building={traced.building}
+      is_past
+      on.close={on.close()}
+    />
   } else {
-    <Latest log={log} building={traced.building} on.close={on.close()}/>
+    <TracedReading log={log} building={traced.building} on.close={on.close()}/>
   }
 }
 
-view Latest(log: Log, building: Building, is_past: Bool = false, on.close) {
+// The building's last reading in this log. A past one is told as history, with no orders.
+view TracedReading(log: Log, building: Building, is_past: Bool = false, on.close) {
   live found = tracing.latest(log, building)
 
   <section id="trace" class="panel trace" aria-label="Trace">

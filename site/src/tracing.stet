@@ -130,7 +130,8 @@ pub fn Trace.conclusion(self, now: Int) -> Text {
   }
 }
 
-// This ends the story of a spell's reading. It gives no orders, since the line may have changed.
+// This ends the story of a past reading. It gives no orders, since the line may have changed.
 pub fn Trace.past_status(self) -> Text {
-  "Its status then was “{spells.status(@meter, @journey.left_in_trip()).label}”."
+  status = spells.status_of(@meter, @journey.left_in_trip())
+  "Its status then was “{words.spell_label(status)}”."
 }

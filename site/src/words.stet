@@ -1,8 +1,10 @@
-// How figures and verdicts are put into words, wherever on the page they appear.
+// How temperatures and statuses are written, and the sentences that more than one part of the page
+// says.
 import ./clock
 import ./log { Tenths }
 import ./meters { Meter, Shortfall, Verdict }
 import ./network { Building }
+import ./spells { Status }
 
 pub fn degrees(tenths: Tenths) -> Text {
   sign = if tenths < 0 { "−" } else { "" }
@@ -11,7 +13,8 @@ pub fn degrees(tenths: Tenths) -> Text {
 
 expect [794, 0, -5, -95].map(degrees) == ["79.4°", "0.0°", "−0.5°", "−9.5°"]
 
-pub fn status(meter: Meter, now: Int) -> Text {
+// What a building's line says under "Status".
+pub fn line_label(meter: Meter, now: Int) -> Text {
   match meter {
     :reporting(_, verdict) => verdict_label(verdict)
     :silent(some(last)) => "Silent {clock.span(now - last.minute)}"
@@ -19,13 +22,23 @@ pub fn status(meter: Meter, now: Int) -> Text {
   }
 }
 
-expect status(:silent(none), clock.midnight) == "Silent all day"
+expect line_label(:silent(none), clock.midnight) == "Silent all day"
 
 table verdict_label(verdict: Verdict) -> Str {
   :as_expected                  => "As expected"
   :cooled_by_trip               => "Cool from trip"
   :cold_by_itself or :call_held => "Send the van"
   :too_warm                     => "Reads high"
+}
+
+// A spell is history, so it gives no orders about the van.
+pub table spell_label(status: Status) -> Str {
+  :as_expected    => verdict_label(:as_expected)
+  :cool_from_trip => verdict_label(:cooled_by_trip)
+  :van_called_for => "Van called for"
+  :reads_high     => verdict_label(:too_warm)
+  :silent         => "Silent"
+  :silent_in_trip => "Silent, in a trip’s water"
 }
 
 pub fn held_call(building: Building) -> Text {
