@@ -1,7 +1,7 @@
 // A complaint as the operator has taken it down, and what can be said to it.
 import ./answer { Answer }
 import ./clock { DayMinute }
-import ./log { PhoneCall, Log }
+import ./log { Log, PhoneCall }
 import ./network { Building }
 
 // `since` is kept as it was typed, so it may not be a time.

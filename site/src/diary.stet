@@ -1,7 +1,7 @@
 // What has happened so far, as the control room would have written it down at the time.
 import ./clock { DayMinute }
 import ./complaint
-import ./log { PhoneCall, Log }
+import ./log { Log, PhoneCall }
 import ./meters { Meter }
 import ./network { Building }
 import ./trips { Trip }

@@ -1,12 +1,9 @@
 // The whole page, on days that are made by changing the invented one.
 import test_tabs { BrowserTab, css, open_tab }
 import ./clock { at }
-import ./log { PhoneCall, Entry }
-import ./network { Building }
+import ./days
 import ./reading_back { complain, complaint, open_at, scrub_to, tally }
 import ./replay { Day }
-import ./samples { Days }
-import ./winter_day { invented_day }
 
 with test_tabs
 
@@ -14,20 +11,7 @@ fn events_about(tab: BrowserTab, name: Str) -> List<Text> {
   tab.texts(css(".diary li:not(.call)")).filter(event => event.contains(name))
 }
 
-// The evening's trip is at the Library from 20:36 through 20:52.
-fn stuck_library() -> List<Entry> {
-  var entries = invented_day()
-  for minute in at(20, 0)..=at(20, 45) { entries[minute].readings[:library] = 500 }
-  entries
-}
-
-fn stuck_library_calls() -> Days {
-  var entries = stuck_library()
-  entries[at(20, 45)].phone_call = PhoneCall { from: :library, words: "It’s cold." }
-  Days { waiting: [entries] }
-}
-
-test "a call for the van outlasts a trip" with Day = stuck_library_calls() {
+test "a call for the van outlasts a trip" with Day = days.stuck_library_rings() {
   set_time_limit(120s)
   tab = open_at(20, 0)
   tab.click("Trace Library")
@@ -49,7 +33,7 @@ test "a call for the van outlasts a trip" with Day = stuck_library_calls() {
 }
 
 test "the list of events and a caller's answer follow a call through a trip"
-    with Day = stuck_library_calls() {
+    with Day = days.stuck_library_rings() {
   tab = open_at(23, 59)
   expect events_about(tab, "Library") == [
     "20:53 Library no longer read colder than it should.",
@@ -61,14 +45,8 @@ test "the list of events and a caller's answer follow a call through a trip"
       + "has been there since 20:36, and clears at 20:53 if the flow holds."
 }
 
-fn stuck_library_reads_high_first() -> Days {
-  var entries = stuck_library()
-  entries[at(19, 50)].readings[:library] = 1_200
-  Days { waiting: [entries] }
-}
-
 test "a complaint tells of a held call, the trip that holds it and a high reading, in that order"
-    with Day = stuck_library_reads_high_first() {
+    with Day = days.stuck_library_reads_high_first() {
   tab = open_at(20, 45)
   complain(tab, :library, "19:45")
   expect complaint(tab) == [
@@ -83,13 +61,7 @@ test "a complaint tells of a held call, the trip that holds it and a high readin
   ]
 }
 
-fn stuck_library_misses_a_minute() -> Days {
-  var entries = stuck_library()
-  _ = entries[at(20, 47)].readings.swap_remove(:library)
-  Days { waiting: [entries] }
-}
-
-test "a silence ends a call, even in a trip" with Day = stuck_library_misses_a_minute() {
+test "a silence ends a call, even in a trip" with Day = days.stuck_library_misses_a_minute() {
   tab = open_at(20, 47)
   expect tab.texts(css("#line-library .verdict, .van")) == ["Silent 1 min"]
 
@@ -99,15 +71,8 @@ test "a silence ends a call, even in a trip" with Day = stuck_library_misses_a_m
   expect tab.texts(css("#line-library .verdict, .van")) == ["Cool from trip"]
 }
 
-// It should be at 81.9°.
-fn library_at_noon(temperature: Int) -> List<Entry> {
-  var entries = invented_day()
-  entries[at(12, 0)].readings[:library] = temperature
-  entries
-}
-
 test "a meter that reads high holds back the all-clear"
-    with Day = Days { waiting: [1_200, 850, 849].map(library_at_noon) } {
+    with Day = days.Days { waiting: [1_200, 850, 849].map(days.library_at_noon) } {
   set_time_limit(120s)
   shown = css(".advice > *, #line-library .verdict")
   no_trip = "There’s no boiler trip in the pipes."
@@ -123,7 +88,7 @@ test "a meter that reads high holds back the all-clear"
 }
 
 test "the chart's scale stretches, so that a wild reading stays in its own half"
-    with Day = Days { waiting: [1_200, -400].map(library_at_noon) } {
+    with Day = days.Days { waiting: [1_200, -400].map(days.library_at_noon) } {
   set_time_limit(120s)
 
   // The building's half runs from y = 150 up to 95.
@@ -136,16 +101,8 @@ test "the chart's scale stretches, so that a wild reading stays in its own half"
   }
 }
 
-// It reads 80.0° in this minute of the evening before, and then nothing until 01:00.
-fn ropewalk_last_heard(last: Int) -> Days {
-  var entries = invented_day()
-  entries[last].readings[:ropewalk] = 800
-  for minute in at(0, 0)..at(1, 0) { _ = entries[minute].readings.swap_remove(:ropewalk) }
-  Days { waiting: [entries] }
-}
-
 test "a meter that was last heard the evening before shows that reading and its age"
-    with Day = ropewalk_last_heard(at(-1, 50)) {
+    with Day = days.ropewalk_last_heard(at(-1, 50)) {
   tab = open_at(0, 20)
   expect tab.texts(css("#line-ropewalk .measured, #line-ropewalk .verdict"))
     == ["was 80.0°", "Silent 30 min"]
@@ -157,7 +114,7 @@ test "a meter that was last heard the evening before shows that reading and its 
 }
 
 test "a meter that was last heard at 23:59 falls silent at midnight"
-    with Day = ropewalk_last_heard(at(-1, 59)) {
+    with Day = days.ropewalk_last_heard(at(-1, 59)) {
   tab = open_at(0, 0)
   expect tab.texts(css("#line-ropewalk .verdict")) == ["Silent 1 min"]
   scrub_to(tab, 1, 0)
@@ -165,19 +122,7 @@ test "a meter that was last heard at 23:59 falls silent at midnight"
     == ["01:00 The meter at Ropewalk came back.", "00:00 The meter at Ropewalk fell silent."]
 }
 
-// Every building is short at midnight, in a trip that never ends, and one calls in every minute.
-fn endless_trip() -> Days {
-  var entries = invented_day()
-  for edit entry in entries {
-    entry.boiler = :tripped
-    entry.phone_call = PhoneCall { from: :library, words: "Well?" }
-  }
-
-  for building in Building.all { entries[clock.midnight].readings[building] = 300 }
-  Days { waiting: [entries] }
-}
-
-test "a call can be held all day" with Day = endless_trip() {
+test "a call can be held all day" with Day = days.endless_trip() {
   set_time_limit(120s)
   tab = open_at(23, 59)
 
@@ -188,20 +133,7 @@ test "a call can be held all day" with Day = endless_trip() {
   expect answers.all(answer => answer.starts_with("A job for the van, called for since 00:00."))
 }
 
-// The boiler never trips, and the Library's meter goes from sound to short to silent, round and
-// round.
-fn flickering_library() -> Days {
-  var entries = invented_day()
-  for edit entry in entries { entry.boiler = :steady }
-  for minute in clock.midnight..=clock.last_minute by 3 {
-    entries[minute + 1].readings[:library] = 300
-    _ = entries[minute + 2].readings.swap_remove(:library)
-  }
-
-  Days { waiting: [entries] }
-}
-
-test "a day with a spell for every minute is added up" with Day = flickering_library() {
+test "a day with a spell for every minute is added up" with Day = days.flickering_library() {
   set_time_limit(120s)
   tab = open_at(23, 59)
   complain(tab, :library, "00:00")
@@ -212,15 +144,8 @@ test "a day with a spell for every minute is added up" with Day = flickering_lib
   ]
 }
 
-// The evening's trip gets there a minute later.
-fn one_short_reading() -> Days {
-  var entries = invented_day()
-  entries[at(20, 35)].readings[:library] = 700
-  Days { waiting: [entries] }
-}
-
 test "one short reading before a trip makes all of the trip's minutes the building's own fault"
-    with Day = one_short_reading() {
+    with Day = days.one_short_reading() {
   tab = open_tab("/?at=21:00&complaint=library&since=20:00")
   expect complaint(tab)[1]
     == "The van was called for 20:35–20:53. Water from the 20:20 trip, about 49.5° at its coldest, "
@@ -229,15 +154,8 @@ test "one short reading before a trip makes all of the trip's minutes the buildi
     == ["Short of heat for 18 min, from its own fault. Good heat for 70% of the time."]
 }
 
-// The boiler stays steady, but sends out 40.0°, and the Library reads just what that should give.
-fn plant_runs_cold() -> Days {
-  var entries = invented_day()
-  for minute in at(11, 0)..=at(13, 0) { entries[minute].supply = 400 }
-  for minute in at(12, 0)..=at(13, 0) { entries[minute].readings[:library] = 398 }
-  Days { waiting: [entries] }
-}
-
-test "a plant that runs cold without tripping counts as good heat" with Day = plant_runs_cold() {
+test "a plant that runs cold without tripping counts as good heat"
+    with Day = days.plant_runs_cold() {
   tab = open_tab("/?at=13:00&complaint=library&since=12:00")
   expect complaint(tab)[1..]
     == ["The meter showed no lack of heat.", "12:00–now As expected 39.8° at 12:00"]

@@ -1,7 +1,7 @@
-// Small logs for the tests, with round numbers that can be worked by hand.
+// Small logs for the tests, with round numbers that can be worked by hand. Whole days, for
+// the page to replay, are in days.tests.
 import ./clock
 import ./log { Entry, Flow, Log }
-import ./replay { Day }
 
 // A stretch of minutes in which the plant sends out water at 80 degrees.
 pub fn steady(minutes: Int, flow: Flow = 5_000) -> List<Entry> {
@@ -22,17 +22,4 @@ pub fn library_reads(temperature: Int) -> List<Entry> {
   var entry = Entry { flow: 5_000, supply: 800 }
   entry.readings[:library] = temperature
   [entry]
-}
-
-// Stands in for the invented day. Each page that a test opens gets the next of these.
-pub data Days { waiting: List<List<Entry>> }
-
-pub Days is Day {
-  fn entries(edit self) -> List<Entry> { @waiting.remove(0) }
-}
-
-// A day that starts with these entries, and is then steady and silent.
-pub fn day_starting(entries: List<Entry>) -> Days {
-  rest = steady(clock.last_minute + 1 - clock.midnight - entries.size)
-  Days { waiting: [from_midnight(entries + rest).entries] }
 }

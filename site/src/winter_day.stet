@@ -1,7 +1,7 @@
 // The invented day. This is the only module that knows what's really wrong in a building, or what's
 // going to happen. It gives out nothing but a log, from which the board has to work things out.
 import ./clock { DayMinute, at }
-import ./log { Boiler, PhoneCall, Entry, Log, Tenths }
+import ./log { Boiler, Entry, Log, PhoneCall, Tenths }
 import ./network { Building }
 import ./replay { Day }
 import ./water

@@ -1,8 +1,9 @@
 import test_tabs { css, open_tab }
+import ./days { Days, with_another_future }
 import ./meters
 import ./reading_back { appearance }
-import ./samples { Days }
 
+// The day is private, so that no view can reach it. Other tests get it from here.
 pub fn invented_day() -> List<Entry> { whole_log().entries }
 
 expect [0, 10, 15, 20, 99].map(minute => along([(10, 100), (20, 50)], minute))
@@ -31,23 +32,6 @@ test "all day long, the van is called for the two real faults and for nothing el
   }
 }
 
-// The same day up to this minute, after which everything in it is different.
-fn with_another_future(day: Log, now: DayMinute) -> List<Entry> {
-  var entries = copy day.entries
-  for edit entry in entries[now + 1..] {
-    entry.flow += 3_000
-    entry.supply -= 150
-    entry.outdoors += 100
-    entry.boiler = if entry.boiler == :steady { :tripped } else { :steady }
-    entry.phone_call = PhoneCall { from: :library, words: "This hasn’t happened yet." }
-    for building in Building.all {
-      if entry.readings.swap_remove(building) is none { entry.readings[building] = 300 }
-    }
-  }
-
-  entries
-}
-
 // Minutes at which a look ahead would be tempting, each with a building to trace.
 const forks = [
   (at(4, 44), Building.town_baths),    // The boiler is about to trip.
@@ -57,8 +41,7 @@ const forks = [
 ]
 
 fn forked_days() -> Days {
-  day = whole_log()
-  Days { waiting: forks.flat_map(((now, _)) => [day.entries, with_another_future(day, now)]) }
+  Days { waiting: forks.flat_map(((now, _)) => [invented_day(), with_another_future(now)]) }
 }
 
 test "the page is the same whatever comes later, even once that has been seen"

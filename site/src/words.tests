@@ -1,31 +1,12 @@
 // Every state of a meter, in each place that the page speaks of it. The invented day doesn't reach
 // them all, so these replay one that does.
 import test_tabs { BrowserTab, css, open_tab }
-import ./clock
-import ./log { PhoneCall }
+import ./days { every_state }
 import ./reading_back { complain, scrub_to }
 import ./replay { Day }
-import ./samples { Days, day_starting, library_reads, steady, tripped }
 
 with test_tabs
 with Day = every_state()
-
-// In the seven minutes from 00:14, the Library's meter hasn't yet been heard from, is as expected,
-// is too warm, is cold by itself, has that call held by the trip, is silent, and is cooled by the
-// trip. It calls in each of them, about just that minute.
-fn every_state() -> Days {
-  var states =
-    steady(1) + [794, 830, 700, 496].flat_map(library_reads) + steady(1) + library_reads(496)
-  for i in 0..states.size {
-    states[i].phone_call = PhoneCall {
-      from: :library,
-      words: "Well?",
-      cold_since: clock.at(0, 14 + i),
-    }
-  }
-
-  day_starting(tripped(5) + steady(9) + states)
-}
 
 fn in_each_state(tab: BrowserTab, selector: Str) -> List<Text> {
   List.filled_by(7, i => {
