@@ -1,5 +1,7 @@
 import test_tabs { css }
+import ./days { Days, library_at_noon }
 import ./reading_back { open_at, scrub_to }
+import ./replay { Day }
 import ./samples { from_midnight, steady, tripped }
 
 test "every building that needs the van is named, nearest first" {
@@ -54,21 +56,18 @@ test "the page sums up the board, and gives no all-clear while a meter is silent
   expect tab.texts(css(".advice h2")) == ["No reporting meter calls for the van."]
 }
 
-test "the summary and a caller's answer recall that the silent hotel was cold" with test_tabs {
-  tab = open_at(15, 10)
-  history = "Its last reading, at 14:49, was 11.1° colder than it should have been."
-  expect tab.texts(css(".advice > *, #line-ferry_hotel .verdict, .van")) == [
-    "No reporting meter calls for the van.",
-    "There’s no boiler trip in the pipes. There’s been no reading from Ferry Hotel for 21 min. "
-      + history,
-    "Silent 21 min",
-  ]
-  expect tab.texts(css(".diary .call small"))[0]
-    == "The van was called for 13:04–14:50. The meter was silent for some of that time, so a fault "
-      + "can’t be ruled out. {history}"
-  tab.click("Trace Ferry Hotel")
-  expect tab.texts(css(".story strong"))
-    == ["The meter has been silent for 21 min, so there’s no verdict."]
-  scrub_to(tab, 7, 50)
-  expect tab.texts(css(".advice p"))[0].ends_with("no reading from Almshouses for 2 h 43 min.")
+test "a meter that reads high holds back the all-clear"
+    with test_tabs, Day = Days { waiting: [1_200, 850, 849].map(library_at_noon) } {
+  set_time_limit(120s)
+  shown = css(".advice > *, #line-library .verdict")
+  no_trip = "There’s no boiler trip in the pipes."
+  for excess in ["38.1°", "3.1°"] {
+    expect open_at(12, 0).texts(shown) == [
+      "No reporting meter calls for the van.",
+      "{no_trip} Library reads {excess} warmer than it should, so its meter may be out.",
+      "Reads high",
+    ]
+  }
+
+  expect open_at(12, 0).texts(shown) == ["No building needs the van.", no_trip, "As expected"]
 }

@@ -1,6 +1,9 @@
 // Tests of the rules that the whole page has to keep.
 import test_tabs { BrowserTab, css, open_tab, wait }
+import ./days { Days, with_another_future }
+import ./network { Building }
 import ./reading_back { appearance, open_at, scrub_to, time }
+import ./winter_day { invented_day }
 
 with test_tabs
 
@@ -62,6 +65,44 @@ test "a moment looks the same however it's reached, and so do its trace and a co
   expect appearance(tab) == appearance(linked)
 }
 
+// Minutes at which a look ahead would be tempting, each with a building to trace.
+const forks = [
+  (clock.at(4, 44), Building.town_baths),  // The boiler is about to trip.
+  (clock.at(5, 10), Building.almshouses),  // Nobody knows when the trip or the silence will end.
+  // The flow is rising, with the trip still due further out.
+  (clock.at(6, 30), Building.hill_school),
+  (clock.at(15, 34), Building.ferry_hotel),  // A silent meter is about to come back cold.
+]
+
+fn forked_days() -> Days {
+  Days { waiting: forks.flat_map(((now, _)) => [invented_day(), with_another_future(now)]) }
+}
+
+test "the page is the same whatever comes later, even once that has been seen"
+    with replay.Day = forked_days() {
+  set_time_limit(120s)
+  for (now, traced) in forks {
+    address = "/?at={clock.text(now)}"
+    (real, other) = (open_tab(address), open_tab(address))
+    expect appearance(other) == appearance(real)
+
+    for tab in [real, other] { tab.press("right") }
+    expect appearance(other) != appearance(real)
+
+    for tab in [real, other] {
+      tab.press("left")
+      tab.click("Trace {traced.title}")
+    }
+
+    expect appearance(other) == appearance(real)
+    for tab in [real, other] { tab.click("Take a complaint") }
+    expect appearance(other) == appearance(real)
+    for tab in [real, other] { tab.click(css(".spells li:first-child button")) }
+    expect appearance(other) == appearance(real)
+    for tab in [real, other] { tab.close() }
+  }
+}
+
 // Otherwise two pages could pass for the same because a drawing had been renamed.
 test "an appearance takes in each kind of drawing" {
   parts = appearance(open_tab("/?at=06:30&trace=hill_school"))
@@ -91,25 +132,4 @@ test "clicking about at random breaks nothing" {
   tab.set_frame_rate(4)
   tab.run_random_steps(40)
   expect tab.count(css("td.name")) == 16
-}
-
-test "the widest figures fit on a phone or a desk, and a click in mid-line traces it" {
-  set_time_limit(120s)
-  widest = [
-    "customs_house .name",
-    "almshouses .measured",
-    "almshouses .verdict",
-    "hill_school .verdict",
-    "heron_court .trip",
-    "fell_view .left",
-  ]
-  tab = open_tab("/?at=07:00")
-  for width in [360, 820, 1024, 1280, 1700] {
-    tab.resize(width, 900)
-    expect not tab.overflows_horizontally(css("html"))
-    for cell in widest { expect not tab.overflows_horizontally(css("#line-{cell}")) }
-    tab.click(css("#line-library"))
-    expect tab.has_text(css(".trace h2"), "Library read")
-    tab.click("Close the trace")
-  }
 }

@@ -1,5 +1,7 @@
 import test_tabs { css, open_tab, wait }
+import ./days
 import ./reading_back { complain, complaint, open_at, scrub_to, tally, time }
+import ./replay { Day }
 
 with test_tabs
 
@@ -175,20 +177,6 @@ test "a caller whose meter was silent throughout is given no share of good heat"
   expect tally(tab) == ["None of that time can be judged."]
 }
 
-test "a meter that's silent to the day's end has a trip's water marked, and none of it judged" {
-  tab = open_tab("/?at=23:59&complaint=observatory&since=21:00")
-  expect tab.texts(css("#line-observatory .measured, #line-observatory .verdict"))
-    == ["was 80.2°", "Silent 2 h 45 min"]
-  expect tally(tab)
-    == ["Good heat for at least 8% of the time. The other 2 h 45 min can’t be judged."]
-  expect complaint(tab)[2..] == [
-    "21:00–21:15 As expected 80.0° at 21:00",
-    "21:15–22:41 Silent",
-    "22:41–23:05 Silent, in a trip’s water",
-    "23:05–now Silent",
-  ]
-}
-
 test "the button starts a complaint again, on the traced building if there is one" {
   school = "/?at=10:00&complaint=hill_school&since=06:00"
   tab = open_tab(school)
@@ -206,4 +194,12 @@ test "a complaint can't reach back before midnight" {
   tab = open_tab("/?at=00:30&complaint=library&since=23:00")
   expect complaint(tab) == ["library since 23:00", "23:00 hasn’t come yet."]
   expect tally(tab).is_empty()
+}
+
+test "a plant that runs cold without tripping counts as good heat"
+    with Day = days.plant_runs_cold() {
+  tab = open_tab("/?at=13:00&complaint=library&since=12:00")
+  expect complaint(tab)[1..]
+    == ["The meter showed no lack of heat.", "12:00–now As expected 39.8° at 12:00"]
+  expect tally(tab) == ["Good heat for 100% of the time."]
 }

@@ -182,3 +182,24 @@ test "on paper of any width, a panel shows all that's in it, and covers nothing"
     expect parts.all(part => part.y + part.height <= panel.y + panel.height)
   }
 }
+
+test "the widest figures fit on a phone or a desk, and a click in mid-line traces it" {
+  set_time_limit(120s)
+  widest = [
+    "customs_house .name",
+    "almshouses .measured",
+    "almshouses .verdict",
+    "hill_school .verdict",
+    "heron_court .trip",
+    "fell_view .left",
+  ]
+  tab = open_tab("/?at=07:00")
+  for width in [360, 820, 1024, 1280, 1700] {
+    tab.resize(width, 900)
+    expect not tab.overflows_horizontally(css("html"))
+    for cell in widest { expect not tab.overflows_horizontally(css("#line-{cell}")) }
+    tab.click(css("#line-library"))
+    expect tab.has_text(css(".trace h2"), "Library read")
+    tab.click("Close the trace")
+  }
+}

@@ -66,3 +66,8 @@ pub fn complaint(tab: BrowserTab) -> List<Text> {
 
 // The line that adds up the open complaint's minutes, if it has one.
 pub fn tally(tab: BrowserTab) -> List<Text> { tab.texts(css(".tally")) }
+
+// The events under "So far today" that name this building, apart from its tenants' phone calls.
+pub fn events_about(tab: BrowserTab, building: Building) -> List<Text> {
+  tab.texts(css(".diary li:not(.call)")).filter(event => event.contains(building.title))
+}

@@ -1,5 +1,7 @@
 import test_tabs { BrowserTab, css }
+import ./days { Days, library_at_noon }
 import ./reading_back { open_at, time }
+import ./replay { Day }
 
 with test_tabs
 
@@ -77,5 +79,19 @@ test "each half has temperatures labeled where they fall" {
         expect drawn(tab, "{scale} {tag}:nth-of-type({i + 1})", attribute) == height
       }
     }
+  }
+}
+
+test "the chart's scale stretches, so that a wild reading stays in its own half"
+    with Day = Days { waiting: [1_200, -400].map(library_at_noon) } {
+  set_time_limit(120s)
+
+  // The building's half runs from y = 150 up to 95.
+  for (labels, height) in [("40° 80° 120°", "95"), ("−40° 0° 40° 80°", "150")] {
+    tab = open_at(12, 0)
+    tab.click("Trace Library")
+    expect tab.texts(css(".temperatures text")).join(" ") == "{labels} {labels}"
+    expect tab.attribute(css(".crossing line"), "y2") == height
+    expect tab.count(css(".temperatures text[y='{height}']")) == 1
   }
 }
