@@ -1,4 +1,4 @@
-// Compares complaints on made-up nights with a slow model, which follows the ticket's words a
+// Compares complaints on made-up nights with a slow model, which follows the rules in README.md a
 // minute at a time. It shares nothing with the real code but the printing of times and
 // temperatures.
 import ./answer { Answer }
