@@ -67,10 +67,9 @@ test "a moment looks the same however it's reached, and so do its trace and a co
 
 // Minutes at which a look ahead would be tempting, each with a building to trace.
 const forks = [
-  (clock.at(4, 44), Building.town_baths),  // The boiler is about to trip.
-  (clock.at(5, 10), Building.almshouses),  // Nobody knows when the trip or the silence will end.
-  // The flow is rising, with the trip still due further out.
-  (clock.at(6, 30), Building.hill_school),
+  (clock.at(4, 44), Building.town_baths),    // The boiler is about to trip.
+  (clock.at(5, 10), Building.almshouses),    // Nobody knows when the trip or the silence will end.
+  (clock.at(6, 30), Building.hill_school),   // The flow is rising, and the trip is due further out.
   (clock.at(15, 34), Building.ferry_hotel),  // A silent meter is about to come back cold.
 ]
 

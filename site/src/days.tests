@@ -117,11 +117,7 @@ pub fn every_state() -> Days {
   var states =
     steady(1) + [794, 830, 700, 496].flat_map(library_reads) + steady(1) + library_reads(496)
   for i in 0..states.size {
-    states[i].phone_call = PhoneCall {
-      from: :library,
-      words: "Well?",
-      cold_since: at(0, 14 + i),
-    }
+    states[i].phone_call = PhoneCall { from: :library, words: "Well?", cold_since: at(0, 14 + i) }
   }
 
   start = tripped(5) + steady(9) + states
