@@ -2,10 +2,31 @@
 import test_tabs { BrowserTab, css, open_tab, wait }
 import ./days { Days, with_another_future }
 import ./network { Building }
-import ./reading_back { appearance, open_at, scrub_to, time }
+import ./reading_back { appearance, complaint, open_at, scrub_to, tally, time }
 import ./winter_day { invented_day }
 
 with test_tabs
+
+test "the example in README.md runs as it's shown" {
+  tab = open_tab("/?at=07:00")
+  expect tab.texts(css(".advice h2, tr.van .name, #line-heron_court .verdict"))
+    == ["Send the van to Hill School.", "Hill School", "Cool from trip"]
+
+  tab.click("Trace Hill School")
+  expect tab.texts(css(".story")) == [
+    "This water left the plant at 05:39, at 86.3°. After 1 h 21 min in the pipes, it should have "
+      + "arrived at 83.6°. It’s 14.3° colder than that. Send the van.",
+  ]
+
+  tab.click("Take a complaint")
+  expect complaint(tab)[..2] == [
+    "hill_school since 06:00",
+    "A job for the van, called for since 06:09. Water from the 04:45 trip, about 50.1° at its "
+      + "coldest, was there 06:33–06:46.",
+  ]
+  expect tally(tab)
+    == ["Short of heat for 52 min, from its own fault. Good heat for 14% of the time."]
+}
 
 fn play_for(tab: BrowserTab, length: Duration) {
   tab.click("Play")
